@@ -1,0 +1,31 @@
+import codec
+
+// These bytes were made with Python's struct and zlib.
+const known_hex = "1acffc1d000001026b3ed58004811ce8ff8361cab575"
+
+test "a frame has the documented layout" {
+  bytes = codec.from_hex(known_hex) else panic("the sample is hex")
+  frame = Frame {
+    counter: 258,
+    time: 1_799_280_000,
+    mode: safe_mode,
+    flags: 0x81,
+    battery_millivolts: 7400,
+    temperature_tenths: -125,
+  }
+
+  expect decode(bytes) == frame
+  expect encode(frame) == bytes
+}
+
+test "a frame with any byte changed is refused" (frame: Frame, flipped_bits: u8) {
+  var bytes = encode(frame)
+  bytes[each(0..frame_size)] ^= flipped_bits
+  expect (decode(bytes) is none) == (flipped_bits != 0)
+}
+
+test "a frame that is too short or too long is refused" (frame: Frame) {
+  bytes = encode(frame)
+  expect decode(bytes[..each(0..frame_size)]) is none
+  expect decode(bytes + [0]) is none
+}
