@@ -1,0 +1,23 @@
+// Sample frames that the tests share.
+import ./frame { Frame, Mode }
+
+pub const nominal: Mode = 1
+pub const payload: Mode = 2
+pub const safe: Mode = 4
+
+// 2027-01-07T00:00:00Z
+pub const start_time: u32 = 1_799_280_000
+
+// Returns a frame of a spacecraft that sends one every ten seconds from `start_time`.
+pub fn beacon(counter: Int, mode: Mode, flags: u8 = 0) -> Frame {
+  Frame {
+    counter: u32(counter),
+    time: start_time + u32(counter * 10),
+    mode,
+    flags,
+    battery_millivolts: 7400,
+    temperature_tenths: 215,
+  }
+}
+
+pub fn file_of(frames: [Frame]) -> List<u8> { frames.flat_map(sent => frame.encode(sent)) }
