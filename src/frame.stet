@@ -21,13 +21,16 @@ pub type Mode = u8
 pub const safe_mode: Mode = 4
 
 pub data Frame {
-  counter: u32,  // goes up by one for each frame that the spacecraft sends
   time: u32,     // seconds since 1970 in UTC, by the spacecraft's clock
+  counter: u32,  // goes up by one for each frame that the spacecraft sends
   mode: Mode,
   flags: u8,
   battery_millivolts: u16,
   temperature_tenths: i16,  // tenths of a degree Celsius
 }
+
+// Frames compare field by field, so this is the order in which the spacecraft sent them.
+pub Frame is Ordered
 
 pub fn encode(frame: Frame) -> List<u8> {
   claim result.size == frame_size

@@ -1,4 +1,5 @@
 // Sample frames that the tests share.
+import ./capture { Capture }
 import ./frame { Frame, Mode }
 
 pub const nominal: Mode = 1
@@ -21,3 +22,7 @@ pub fn beacon(counter: Int, mode: Mode, flags: u8 = 0) -> Frame {
 }
 
 pub fn file_of(frames: [Frame]) -> List<u8> { frames.flat_map(sent => frame.encode(sent)) }
+
+pub fn heard(station: Str, frames: [Frame], damaged_count: Int = 0) -> Capture {
+  Capture { station, frames: copy frames, damaged_count }
+}

@@ -1,0 +1,85 @@
+// Merges what the stations heard into one timeline, and finds what happened in it.
+import ./capture { Capture }
+import ./frame { Frame, Mode, safe_mode }
+
+// Returns each frame that any station heard, once, in the order that the spacecraft sent them.
+pub fn merge(captures: [Capture]) -> List<Frame> {
+  claim every capture in captures {
+    every heard in capture.frames { result.has(heard) }
+  }
+
+  claim every kept in result {
+    any capture in captures { capture.frames.has(kept) }
+  }
+
+  claim every i in 1..result.size { result[i - 1] < result[i] }
+
+  var frames = captures.flat_map(capture => capture.frames)
+  frames.sort()
+  frames.dedup()
+  frames
+}
+
+// What identifies an entry into safe mode. `mode_before` is none if the pass began in safe mode.
+pub data EntryId { time: u32, mode_before: Mode? }
+
+pub data SafeEntry { id: EntryId, flags: u8 }
+
+// Pass this the merged timeline. A station that missed some frames would give the same entry
+// another time or another mode before it, if its capture were searched alone.
+pub fn safe_entries(frames: [Frame]) -> List<SafeEntry> {
+  // Every entry is found.
+  claim every i in 0..frames.size {
+    if enters_safe_mode(frames, i) {
+      any entry in result { entry.id == id_at(frames, i) }
+    }
+  }
+
+  // None is made up, and each has the flags of its first frame in safe mode.
+  claim every entry in result {
+    any i in 0..frames.size {
+      enters_safe_mode(frames, i)
+        and entry.id == id_at(frames, i)
+        and entry.flags == frames[i].flags
+    }
+  }
+
+  // None is found twice.
+  claim every j in 0..result.size {
+    every i in 0..j { result[i].id != result[j].id }
+  }
+
+  // Safe mode is never heard without an alert.
+  claim if frames.any(heard => heard.mode == safe_mode) { not result.is_empty() }
+
+  var entries = List<SafeEntry>(), seen = Set<EntryId>(), mode_before: Mode? = none
+  for at, heard in frames {
+    invariant mode_before == if at == 0 { none } else { frames[at - 1].mode }
+    invariant every id in seen {
+      any entry in entries { entry.id == id }
+    }
+
+    invariant every entry in entries { seen.has(entry.id) }
+    invariant every i in 0..at {
+      if enters_safe_mode(frames, i) { seen.has(id_at(frames, i)) }
+    }
+
+    id = EntryId { time: heard.time, mode_before }
+    if heard.mode == safe_mode and mode_before != safe_mode and not seen.has(id) {
+      seen.add(id)
+      entries.push(SafeEntry { id, flags: heard.flags })
+    }
+
+    mode_before = heard.mode
+  }
+
+  entries
+}
+
+spec fn enters_safe_mode(frames: [Frame], i: Int) -> Bool {
+  frames[i].mode == safe_mode and (i == 0 or frames[i - 1].mode != safe_mode)
+}
+
+spec fn id_at(frames: [Frame], i: Int) -> EntryId {
+  EntryId { time: frames[i].time, mode_before: if i == 0 { none } else { frames[i - 1].mode } }
+}
