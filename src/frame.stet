@@ -10,6 +10,7 @@
 //       16     2  temperature
 //       18     4  CRC-32 of the 18 bytes before it
 import crc
+import time { Timestamp }
 
 pub const frame_size = 22
 const checksum_offset = 18
@@ -19,6 +20,40 @@ const sync_marker: u32 = 0x1acf_fc1d
 pub type Mode = u8
 
 pub const safe_mode: Mode = 4
+
+pub fn mode_name(mode: Mode) -> Text {
+  match mode {
+    0 => "boot"
+    1 => "nominal"
+    2 => "payload"
+    3 => "detumble"
+    frame.safe_mode => "safe"
+    else => "mode {mode}"
+  }
+}
+
+// The status flags, from the lowest bit up.
+const flag_names: [Str] = [
+  "low battery",
+  "too hot",
+  "too cold",
+  "watchdog reset",
+  "attitude lost",
+  "memory error",
+  "radio fault",
+  "payload fault",
+]
+
+pub fn names_of_flags(flags: u8) -> List<Text> {
+  var names = List<Text>()
+  for bit, name in flag_names {
+    if ((flags >> bit) & 1) == 1 { names.push(name) }
+  }
+
+  names
+}
+
+pub fn time_text(time: u32) -> Text { Timestamp.of(Moment.from_seconds(time)).text() }
 
 pub data Frame {
   time: u32,     // seconds since 1970 in UTC, by the spacecraft's clock

@@ -29,3 +29,10 @@ test "a frame that is too short or too long is refused" (frame: Frame) {
   expect decode(bytes[..each(0..frame_size)]) is none
   expect decode(bytes + [0]) is none
 }
+
+expect mode_name(safe_mode) == "safe"
+expect mode_name(200) == "mode 200"
+expect names_of_flags(0x89) == ["low battery", "watchdog reset", "payload fault"]
+expect names_of_flags(0xff).size == 8
+expect time_text(0) == "1970-01-01T00:00:00Z"
+expect time_text(0xffff_ffff) == "2106-02-07T06:28:15Z"

@@ -1,0 +1,29 @@
+"""What the scripts share. Frames are built from the documented layout, without the program's code."""
+import os
+import struct
+import subprocess
+import zlib
+
+NOMINAL, PAYLOAD, SAFE = 1, 2, 4
+START_TIME = 1_799_280_000  # 2027-01-07T00:00:00Z
+
+
+def beacon(counter, mode, flags=0, millivolts=7400, tenths=215):
+    time = START_TIME + 10 * counter
+    fields = struct.pack(">IIIBBHh", 0x1ACFFC1D, counter, time, mode, flags, millivolts, tenths)
+    return fields + struct.pack(">I", zlib.crc32(fields))
+
+
+def write_capture(name, frames):
+    with open(name, "wb") as file:
+        file.write(b"".join(frames))
+
+
+def run(arguments, **environment):
+    return subprocess.run(
+        [os.environ["PROGRAM"], *arguments.split()],
+        env={**os.environ, **environment},
+        capture_output=True,
+        text=True,
+        timeout=60,
+    )
