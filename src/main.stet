@@ -2,10 +2,9 @@
 import cli
 import io
 import printf
-import ./alert
 import ./capture { Capture }
 import ./letter { Letter }
-import ./timeline
+import ./pass
 
 // Decodes a pass's beacon frames, and mails the team its safe-mode alerts and then its digest.
 type Command =
@@ -22,8 +21,9 @@ fn read_captures(files: [cli.File]) -> List<Capture> {
 fn print_letter(letter: Letter) { Console.print("Subject: {letter.subject}\n\n{letter.body}") }
 
 fn preview(files: [cli.File]) {
-  frames = timeline.merge(read_captures(files))
-  for entry in timeline.safe_entries(frames) { print_letter(alert.write(entry)) }
+  mail = pass.mail_for(read_captures(files), Clock.now())
+  for alert in mail.alerts { print_letter(alert) }
+  print_letter(mail.digest)
 }
 
 fn main() -> u8 {

@@ -12,6 +12,7 @@ fn with_pass(scene: fn()) {
 const subjects: List<Text> = [
   "SAFE MODE entered at 2027-01-07T00:00:20Z",
   "SAFE MODE entered at 2027-01-07T00:00:50Z",
+  "Pass digest 2027-01-07T00:00:10Z: 2 safe-mode entries, last mode safe",
 ]
 
 test "preview prints the pass's mail in order" with scenarios {

@@ -9,3 +9,5 @@ write_capture("south.cap", frames[200_000:])
 result = run("preview north.cap south.cap")
 assert result.returncode == 0, result.stderr
 assert result.stdout.count("Subject: SAFE MODE entered") == 500
+assert "Received         500000\n" in result.stdout
+assert "Lost             0 " in result.stdout

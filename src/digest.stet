@@ -1,0 +1,98 @@
+// Words the digest of a pass.
+import crc
+import unicode
+import ./capture { Capture }
+import ./frame { Frame, mode_name, time_text }
+import ./letter { Letter }
+import ./summary
+
+type Volts = Decimal(3)
+type Celsius = Decimal(1)
+
+// `frames` is the captures' merged timeline.
+pub fn write(captures: [Capture], frames: [Frame], entry_count: Int, now: Moment) -> Letter {
+  if frames.is_empty() {
+    return Letter {
+      key: "digest-empty-{now.ms()}",  // Only the time of the run tells such passes apart.
+      subject: "Pass digest: no valid frames",
+      body: "No valid frame was received.\n\n{stations_section(captures)}",
+    }
+  }
+
+  (first, last) = (frames[0], frames[frames.size - 1])
+  entries = entry_count.with_noun("safe-mode entry", "safe-mode entries")
+  sections: List<Text> = [
+    "Pass from {time_text(first.time)} to {time_text(last.time)}, spacecraft time\n",
+    readings_section(frames),
+    frames_section(captures, frames),
+    stations_section(captures),
+    modes_section(frames),
+  ]
+  Letter {
+    key: key_of(frames),
+    subject: "Pass digest {time_text(first.time)}: {entries}, last mode {mode_name(last.mode)}",
+    body: sections.join("\n"),
+  }
+}
+
+// A pass is known by its frames, whatever its files are called and whichever comes first.
+fn key_of(frames: [Frame]) -> Text {
+  var fingerprint: u64 = 0
+  for heard in frames { fingerprint = crc.crc64(fingerprint, frame.encode(heard)) }
+  "digest-{frames[0].time}-{fingerprint.hex(16)}"
+}
+
+fn readings_section(frames: [Frame]) -> Text {
+  battery = summary.range_of(frames.map(heard => Int(heard.battery_millivolts)))
+    else panic("the pass has frames")
+  temperature = summary.range_of(frames.map(heard => Int(heard.temperature_tenths)))
+    else panic("the pass has frames")
+  section("Readings", [
+    ["Battery", "{Volts.units(battery.low)} to {Volts.units(battery.high)} V"],
+    ["Temperature", "{Celsius.units(temperature.low)} to {Celsius.units(temperature.high)} C"],
+  ])
+}
+
+fn frames_section(captures: [Capture], frames: [Frame]) -> Text {
+  gaps = summary.gaps_in(frames)
+  damaged_count = captures.sum(capture => capture.damaged_count)
+  var text = section("Frames", [
+    ["Received", "{frames.size}"],
+    ["Lost", "{gaps.lost} (no station received them intact)"],
+    ["Failed checksum", "{damaged_count} (counted at each station, and not used)"],
+  ])
+  if gaps.restarts > 0 {
+    times = gaps.restarts.with_noun("time", "times")
+    text.add("  Warning: the frame counter restarted {times}, so more may have been lost.\n")
+  }
+
+  text
+}
+
+fn stations_section(captures: [Capture]) -> Text {
+  var text = section("Stations", captures.map(capture => [
+    capture.station,
+    "{capture.frames.size} valid, {capture.damaged_count} failed checksum",
+  ]))
+  for capture in captures {
+    if not capture.frames.map(heard => heard.time).is_sorted() {
+      text.add("  Warning: time goes backward in {capture.station}. If the spacecraft's clock was ")
+      text.add("reset, the mode history and the count of lost frames are wrong.\n")
+    }
+  }
+
+  text
+}
+
+fn modes_section(frames: [Frame]) -> Text {
+  section("Mode history", summary.mode_history(frames).map(period => [
+    "{time_text(period.first_time)} to {time_text(period.last_time)}",
+    mode_name(period.mode),
+  ]))
+}
+
+fn section(title: Str, rows: [List<Text>]) -> Text {
+  var text = "{title}\n"
+  for line in unicode.format_table(rows, []).lines() { text.add("  {line}\n") }
+  text
+}

@@ -1,0 +1,24 @@
+import ./frame { Frame }
+import ./samples { beacon, file_of, nominal, safe }
+
+test "nothing in a frame whose checksum fails is used" {
+  alarming = Frame { ..beacon(2, safe), battery_millivolts: 1, temperature_tenths: 999 }
+  var file = file_of([beacon(1, nominal), alarming, beacon(3, nominal)])
+  file[22 + each(0..22)] ^= 0x10
+
+  mail = mail_for([capture.read("north", file)], Moment.epoch())
+  expect mail.alerts == []
+  expect mail.digest.body.contains("Battery      7.400 to 7.400 V\n")
+  expect mail.digest.body.contains("Temperature  21.5 to 21.5 C\n")
+  expect mail.digest.body.contains("Lost             1 ")
+  expect mail.digest.body.contains("Failed checksum  1 ")
+  expect mail.digest.body.ends_with(
+    "history\n  2027-01-07T00:00:10Z to 2027-01-07T00:00:30Z  nominal\n"
+  )
+}
+
+test "any frames give the same alerts from two stations as from one" (frames: List<Frame>) {
+  north = capture.read("north", file_of(frames))
+  south = capture.read("south", file_of(frames.reversed()))
+  expect mail_for([north, south], Moment.epoch()).alerts == mail_for([north], Moment.epoch()).alerts
+}
