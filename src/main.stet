@@ -1,35 +1,102 @@
-// The command line: reads a pass's capture files, and prints its mail.
+// The command line: reads a pass's capture files, and sends or prints its mail.
 import cli
 import io
 import printf
+import settings
+import system
 import ./capture { Capture }
+import ./delivery { Email, Mailer }
 import ./letter { Letter }
-import ./pass
+import ./pass { PassMail }
+import ./relay { Encryption, Relay }
 
 // Decodes a pass's beacon frames, and mails the team its safe-mode alerts and then its digest.
 type Command =
-  | preview(capture: CaptureFiles)  // print the pass's mail, and send nothing
+  | send(capture: CaptureFiles, SendOptions)  // mail the pass's alerts and digest
+  | preview(capture: CaptureFiles)            // print the pass's mail, and send nothing
 
 Command is cli.Cli
 
-type CaptureFiles = List<cli.File> where it.size > 0
+data SendOptions {
+  relay: settings.Peer,         // the SMTP relay
+  tls: Encryption = :starttls,  // how to encrypt; port 465 needs implicit
+  from: Email,                  // the sender
+  to: Team,                     // a recipient
+}
 
-fn read_captures(files: [cli.File]) -> List<Capture> {
-  files.map(file => capture.read(printf.replace_control_chars(file.text()), io.read(file.path())))
+SendOptions is cli.Cli {
+  tls as "--tls", from as "--from ADDRESS", to as "--to ADDRESS"
+}
+
+type CaptureFiles = List<cli.File> where it.size > 0
+type Team = List<Email> where it.size > 0
+
+// `not_started` means that nothing was sent, and `incomplete` that some of the mail may have been.
+type Failure = not_started(Text) | incomplete(Text)
+
+fn read_pass(files: [cli.File]) -> PassMail {
+  captures = files.map(file => read_capture(file)) catch e { fail Failure.not_started("{e}") }
+  pass.mail_for(captures, Clock.now())
+}
+
+fn read_capture(file: cli.File) -> Capture {
+  capture.read(printf.replace_control_chars(file.text()), io.read(file.path()))
 }
 
 fn print_letter(letter: Letter) { Console.print("Subject: {letter.subject}\n\n{letter.body}") }
 
 fn preview(files: [cli.File]) {
-  mail = pass.mail_for(read_captures(files), Clock.now())
+  mail = read_pass(files)
   for alert in mail.alerts { print_letter(alert) }
   print_letter(mail.digest)
 }
 
+fn without_repeats(addresses: [Email]) -> List<Email> {
+  var team = List<Email>()
+  for address in addresses {
+    if not team.any(member => member.equals_no_case_ascii(address)) { team.push(address) }
+  }
+
+  team
+}
+
+fn send(files: [cli.File], options: SendOptions) {
+  mail = read_pass(files)
+  team = without_repeats(options.to)
+
+  // The operator learns of safe mode here even if the relay turns out to be down.
+  for alert in mail.alerts { Console.print(alert.subject) }
+  Console.print(mail.digest.subject)
+
+  with Mailer = Relay { address: options.relay, encryption: options.tls, sender: options.from } {
+    served = delivery.deliver(mail, team) catch e { fail Failure.incomplete(e.reason) }
+    missed = team.filter(member => not served.has(member))
+    if not missed.is_empty() {
+      fail Failure.incomplete("not all of the mail was sent to {missed.join(", ")}")
+    }
+  }
+
+  Console.print("All of this has been sent to {team.join(", ")}.")
+}
+
+fn run(command: Command) {
+  match command {
+    :send(files, options) => send(files, options)
+    :preview(files) => preview(files)
+  }
+}
+
+fn report(exit_code: u8, message: Str) -> u8 {
+  io.report(exit_code, "beacon-mail: {system.unquoted_line(message)}")
+}
+
 fn main() -> u8 {
   command = cli.read<Command>("beacon-mail") catch e { return cli.report(e) }
-  match command {
-    :preview(files) => preview(files) catch e { return io.report(2, "beacon-mail: {e}") }
+  run(command) catch failure {
+    return match failure {
+      :incomplete(message) => report(1, message)
+      :not_started(message) => report(2, message)
+    }
   }
 
   0

@@ -1,5 +1,8 @@
 // These tests run the real main on a simulated machine.
-import server/scenarios { CommandResult, run_command }
+import server/scenarios {
+  Checkpoint, CommandResult, checkpoint, mail_relay_address, run_command, set_certificate_problem,
+  set_peer,
+}
 import ./samples { beacon, file_of, nominal, safe }
 
 // Both stations hear the first entry into safe mode, and only south hears the second.
@@ -29,5 +32,59 @@ test "a capture file that can't be read stops the run" with scenarios {
     expect run_command("preview north east")
       == CommandResult { exit_code: 2, stderr: "beacon-mail: \"east\": no such file or folder\n" }
     expect run_command("preview").exit_code == 2
+  })
+}
+
+fn send_command(more: Str = "") -> Text {
+  relay = mail_relay_address("smtp")
+  "send north south --relay {relay} --from ops@example.com --to ann@example.com {more}".trim()
+}
+
+fn inbox(since: Checkpoint, name: Str) -> List<Text> {
+  since.outgoing_calls("MAIL {name}@example.com").map(mail => mail.header("subject"))
+}
+
+test "everyone gets each alert once, and then the digest" with scenarios {
+  with_pass(() => {
+    since = checkpoint()
+    expect run_command(send_command("--to bo@example.com --to ANN@example.com")) == CommandResult {
+      stdout: "{subjects.join("\n")}\nAll of this has been sent to ann@example.com, bo@example.com.\n",
+    }
+
+    expect inbox(since, "ann") == subjects
+    expect inbox(since, "bo") == subjects
+    expect since.outgoing_calls("MAIL").size == 6
+    expect since.outgoing_calls("MAIL")[0].body.contains("Flags set:       low battery (0x01)")
+  })
+}
+
+test "the operator sees the alerts even if the relay fails" with scenarios {
+  with_pass(() => {
+    command = send_command()
+    set_peer("smtp", each(:down, :stall, :drop, :status(451), :status(550)))
+    run = run_command(command)
+    expect run.exit_code == 1
+    expect run.stdout.lines().map(line => copy line) == subjects
+  })
+}
+
+test "nothing is sent to a relay whose certificate is wrong" with scenarios {
+  with_pass(() => {
+    (command, since) = (send_command(), checkpoint())
+    set_certificate_problem("smtp", :wrong_host)
+    run = run_command(command)
+    expect run.exit_code == 1
+    expect run.stderr.starts_with("beacon-mail: can't secure the connection: ")
+    expect inbox(since, "ann") == []
+  })
+}
+
+test "a bad address is refused before anything is sent" with scenarios {
+  with_pass(() => {
+    (command, since) = (send_command("--to bo"), checkpoint())
+    run = run_command(command)
+    expect run.exit_code == 2
+    expect run.stderr.contains("isn't an email address")
+    expect inbox(since, "ann") == []
   })
 }

@@ -1,0 +1,177 @@
+// Hands letters to an SMTP relay, over one connection for each.
+import io
+import net
+import printf
+import settings
+import smtp
+import tasks
+import tls { Tls }
+import ./delivery { Email, Mailer, RelayError }
+import ./letter { Letter }
+
+const reply_timeout = 1m
+
+// The relay already has the mail by then, so giving up early invites a second copy (RFC 5321).
+const final_reply_timeout = 10m
+
+pub type Encryption = starttls | implicit | off
+
+pub data Relay { address: settings.Peer, encryption: Encryption, sender: Email }
+
+pub Relay is Mailer {
+  fn send(self, letter: Letter, to: [Email]) -> Mailer.send {
+    accepted = @hand_over(letter, to) catch e { return :failed(e) }
+    :accepted_for(accepted)
+  }
+}
+
+// Returns the recipients that the relay accepted the letter for, and reports the others.
+fn Relay.hand_over(self, letter: Letter, to: [Email]) -> List<Email> {
+  var session = @open_session(to)
+  ending = session.run(self, compose(letter, @sender, to))
+  if ending is some(failure) {
+    reason = session.describe(failure)
+    if not session.is_letter_refused(failure) { fail session.error(reason) }
+    report_refusal(letter, to.join(", "), reason)
+    return []
+  }
+
+  var accepted = List<Email>()
+  for index, member in to {
+    if session.client.refusals.first_where(refusal => refusal.index == index) is some(refusal) {
+      report_refusal(letter, member, reply_text(refusal.raw_code, refusal.text))
+    } else {
+      accepted.push(member)
+    }
+  }
+
+  accepted
+}
+
+fn report_refusal(letter: Letter, recipients: Str, reason: Str) {
+  io.print_error("beacon-mail: \"{letter.subject}\" wasn't sent to {recipients}: {reason}")
+}
+
+fn reply_text(code: Int, text: Str) -> Text {
+  "the relay said {code} {printf.replace_control_chars(text.replace("\n", " "))}"
+}
+
+fn address_of(email: Email) -> smtp.Address {
+  smtp.Address.parse(email) else panic("an Email is a valid address")
+}
+
+fn mailbox_of(email: Email) -> smtp.Mailbox {
+  smtp.Mailbox { name: "", address: address_of(email) }
+}
+
+// The Message-ID is made from the letter's key, so that a mailbox can hide a second copy.
+fn compose(letter: Letter, sender: Email, to: [Email]) -> Text {
+  mail = smtp.Mail {
+    sender: mailbox_of(sender),
+    to: to.map(member => mailbox_of(member)),
+    subject: letter.subject,
+    text: letter.body,
+    headers: [smtp.Header { name: "Auto-Submitted", value: "auto-generated" }],
+  }
+
+  var message = ""
+  mail.write(Clock.now(), letter.key, edit message) catch e { panic("a letter is valid: {e}") }
+  message
+}
+
+type Session { connection: net.Conn, client: smtp.Client, is_message_complete: Bool = false }
+
+fn Relay.open_session(self, to: [Email]) -> Session {
+  options = smtp.Options {
+    start_tls: if @encryption is :starttls { :required } else { :never },
+    implicit_tls: @encryption is :implicit,
+  }
+
+  domain = @sender.cut_last('@').1 else panic("an Email has a domain")
+  client = smtp.Client.new(
+    domain,
+    address_of(@sender),
+    to.map(member => address_of(member)),
+    options,
+  ) else fail RelayError { reason: "the sender's domain isn't a host name" }
+  connection = net.connect(@address.host, @address.port) catch e {
+    fail RelayError { reason: "can't reach the relay: {e}" }
+  }
+
+  if @encryption is :implicit { secure(connection, @address) }
+  Session { connection, client }
+}
+
+fn secure(connection: net.Conn, address: settings.Peer) {
+  reason = match Tls.connect(connection, address.host, [], none, none) {
+    :secured => return
+    :refused(problem) => "{problem.message()}"
+    :timed_out | :canceled | :malformed => "the handshake didn't finish"
+  }
+
+  fail RelayError { reason: "can't secure the connection: {reason}" }
+}
+
+// Holds the SMTP conversation. Returns none if the relay accepted the message for anyone.
+fn Session.run(edit self, relay: Relay, message: Str) -> smtp.Failure? {
+  var out = List<u8>(), step: smtp.Step = :need_input
+  loop {
+    match step {
+      :need_input => {
+        reply = @exchange(out)
+        out.clear()
+        step = @client.read(reply, edit out)
+      }
+      :start_tls => {
+        secure(@connection, relay.address)
+        step = @client.confirm_tls(edit out)
+      }
+      :sign_in => panic("the options don't ask to sign in")
+      :send_body => {
+        if not @client.write_data(message, edit out) { panic("the client asked for the message") }
+        step = @client.end_data(edit out)
+        @is_message_complete = true
+      }
+      :sent | :partly_sent => break
+      :failed(failure) => return failure
+    }
+  }
+
+  @connection.add(out) catch _ {}  // This is only the QUIT, and the mail is sent without it.
+  none
+}
+
+// Sends the commands, if there are any, and returns the next bytes from the relay.
+fn Session.exchange(self, commands: [u8]) -> List<u8> {
+  timeout = if @is_message_complete { final_reply_timeout } else { reply_timeout }
+  reply = tasks.limit_waits(timeout, () => {
+    if not commands.is_empty() { @connection.add(commands) }
+    @connection.next()
+  }) catch e {
+    fail @error("lost contact with the relay: {e}")
+  }
+
+  reply else fail @error("the relay closed the connection")
+}
+
+// Whether the relay turned down this letter or its recipients, and so may still take others.
+fn Session.is_letter_refused(self, failure: smtp.Failure) -> Bool {
+  is_about_letter = @client.stage() is :recipients | :data | :body | :end_of_data
+  failure is :refused and is_about_letter and @client.code >= 400
+}
+
+fn Session.error(self, reason: Str) -> RelayError {
+  doubt = if @is_message_complete { ", so the last mail may or may not have been sent" } else { "" }
+  RelayError { reason: "{reason}{doubt}" }
+}
+
+fn Session.describe(self, failure: smtp.Failure) -> Text {
+  match failure {
+    :refused => reply_text(@client.code, @client.last_reply_text)
+    :malformed => "the relay's reply made no sense"
+    :no_tls => "the relay doesn't offer STARTTLS"
+    :no_auth_method => "the relay doesn't offer to sign in with a password"
+    :no_eight_bit | :no_utf8 | :wrong_state =>
+      panic("the mail is ASCII, and the steps are in order")
+  }
+}
