@@ -4,3 +4,6 @@ stet 55 sha384:26ddffcae810c9e652173bd82c143449b901fbec22662ef3d37be99e9c436ea6b
 limits src/main.stet
   may read args
   may connect to $--relay
+  only src/login may use settings.Secret.expose
+  only src/relay may use network
+  nobody may use smtp.allow_sign_in_without_tls

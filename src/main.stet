@@ -7,6 +7,7 @@ import system
 import ./capture { Capture }
 import ./delivery { Email, Mailer }
 import ./letter { Letter }
+import ./login { Login }
 import ./pass { PassMail }
 import ./relay { Encryption, Relay }
 
@@ -20,12 +21,13 @@ Command is cli.Cli
 data SendOptions {
   relay: settings.Peer,         // the SMTP relay
   tls: Encryption = :starttls,  // how to encrypt; port 465 needs implicit
+  user: Text?,                  // sign in as NAME, with the password in RELAY_PASSWORD
   from: Email,                  // the sender
   to: Team,                     // a recipient
 }
 
 SendOptions is cli.Cli {
-  tls as "--tls", from as "--from ADDRESS", to as "--to ADDRESS"
+  tls as "--tls", user as "--user NAME", from as "--from ADDRESS", to as "--to ADDRESS"
 }
 
 type CaptureFiles = List<cli.File> where it.size > 0
@@ -60,7 +62,19 @@ fn without_repeats(addresses: [Email]) -> List<Email> {
   team
 }
 
+fn read_login(options: SendOptions) -> Login? {
+  user = try options.user
+  if options.tls is :off {
+    fail Failure.not_started("--user can't be used with --tls off")
+  }
+
+  credentials =
+    login.for_user(user) else fail Failure.not_started("--user needs RELAY_PASSWORD to be set")
+  credentials
+}
+
 fn send(files: [cli.File], options: SendOptions) {
+  credentials = read_login(options)
   mail = read_pass(files)
   team = without_repeats(options.to)
 
@@ -68,7 +82,12 @@ fn send(files: [cli.File], options: SendOptions) {
   for alert in mail.alerts { Console.print(alert.subject) }
   Console.print(mail.digest.subject)
 
-  with Mailer = Relay { address: options.relay, encryption: options.tls, sender: options.from } {
+  with Mailer = Relay {
+    address: options.relay,
+    encryption: options.tls,
+    login: credentials,
+    sender: options.from,
+  } {
     served = delivery.deliver(mail, team) catch e { fail Failure.incomplete(e.reason) }
     missed = team.filter(member => not served.has(member))
     if not missed.is_empty() {

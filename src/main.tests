@@ -88,3 +88,17 @@ test "a bad address is refused before anything is sent" with scenarios {
     expect inbox(since, "ann") == []
   })
 }
+
+test "a login needs a password and encryption" with scenarios {
+  with_pass(() => {
+    expect run_command(send_command("--user ops")) == CommandResult {
+      exit_code: 2,
+      stderr: "beacon-mail: --user needs RELAY_PASSWORD to be set\n",
+    }
+
+    expect run_command(send_command("--user ops --tls off")) == CommandResult {
+      exit_code: 2,
+      stderr: "beacon-mail: --user can't be used with --tls off\n",
+    }
+  })
+}

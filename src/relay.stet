@@ -8,6 +8,7 @@ import tasks
 import tls { Tls }
 import ./delivery { Email, Mailer, RelayError }
 import ./letter { Letter }
+import ./login { Login }
 
 const reply_timeout = 1m
 
@@ -16,7 +17,7 @@ const final_reply_timeout = 10m
 
 pub type Encryption = starttls | implicit | off
 
-pub data Relay { address: settings.Peer, encryption: Encryption, sender: Email }
+pub data Relay { address: settings.Peer, encryption: Encryption, login: Login?, sender: Email }
 
 pub Relay is Mailer {
   fn send(self, letter: Letter, to: [Email]) -> Mailer.send {
@@ -85,6 +86,7 @@ fn Relay.open_session(self, to: [Email]) -> Session {
   options = smtp.Options {
     start_tls: if @encryption is :starttls { :required } else { :never },
     implicit_tls: @encryption is :implicit,
+    sign_in: if @login is none { :never } else { :password },
   }
 
   domain = @sender.cut_last('@').1 else panic("an Email has a domain")
@@ -126,7 +128,10 @@ fn Session.run(edit self, relay: Relay, message: Str) -> smtp.Failure? {
         secure(@connection, relay.address)
         step = @client.confirm_tls(edit out)
       }
-      :sign_in => panic("the options don't ask to sign in")
+      :sign_in => {
+        credentials = relay.login else panic("the client only signs in if there's a login")
+        step = credentials.sign_in(edit @client, edit out)
+      }
       :send_body => {
         if not @client.write_data(message, edit out) { panic("the client asked for the message") }
         step = @client.end_data(edit out)
@@ -167,6 +172,9 @@ fn Session.error(self, reason: Str) -> RelayError {
 
 fn Session.describe(self, failure: smtp.Failure) -> Text {
   match failure {
+    // The text of this reply is left out, because a relay may repeat the password in it.
+    :refused if @client.stage() is :sign_in =>
+      "the relay refused the login, with code {@client.code}"
     :refused => reply_text(@client.code, @client.last_reply_text)
     :malformed => "the relay's reply made no sense"
     :no_tls => "the relay doesn't offer STARTTLS"

@@ -1,0 +1,91 @@
+"""An SMTP relay on the loopback address, with real TLS, which ends with the script that made it."""
+import base64
+import email
+import socket
+import ssl
+import subprocess
+import threading
+
+PASSWORD = "correct-horse-battery"
+
+
+def make_certificate():
+    """Writes relay.pem, which a run can trust through SSL_CERT_FILE, and relay.key."""
+    command = (
+        "openssl req -x509 -newkey ec -pkeyopt ec_paramgen_curve:P-256 -nodes -days 2"
+        " -subj /CN=relay -addext subjectAltName=IP:127.0.0.1"
+        " -addext basicConstraints=critical,CA:FALSE -keyout relay.key -out relay.pem"
+    )
+    subprocess.run(command.split(), check=True, capture_output=True)
+
+
+class Relay:
+    def __init__(self, tls):
+        self.tls = tls
+        self.refused = set()  # recipients to refuse
+        self.confirms = True  # whether it replies to a whole message, or hangs up
+        self.logins = []
+        self.mails = []  # (recipients, message)
+        self.listener = socket.create_server(("127.0.0.1", 0))
+        self.address = f"127.0.0.1:{self.listener.getsockname()[1]}"
+        threading.Thread(target=self.serve, daemon=True).start()
+
+    def inbox(self, recipient):
+        return [" ".join(mail["Subject"].split()) for to, mail in self.mails if recipient in to]
+
+    def serve(self):
+        while True:
+            connection, _ = self.listener.accept()
+            connection.settimeout(30)
+            try:
+                self.converse(connection)
+            except OSError:
+                pass  # The program hung up, and the script checks what it had sent.
+
+    def secure(self, connection):
+        context = ssl.SSLContext(ssl.PROTOCOL_TLS_SERVER)
+        context.load_cert_chain("relay.pem", "relay.key")
+        return context.wrap_socket(connection, server_side=True)
+
+    def converse(self, connection):
+        if self.tls == "implicit":
+            connection = self.secure(connection)
+        lines, recipients = connection.makefile("rb"), []
+
+        def reply(text):
+            connection.sendall(text.encode() + b"\r\n")
+
+        reply("220 ready")
+        while line := lines.readline().decode().strip():
+            verb = line.split()[0]
+            if verb == "EHLO":
+                offer = "250-STARTTLS\r\n" if self.tls == "starttls" else ""
+                reply(f"250-relay\r\n{offer}250 AUTH PLAIN")
+            elif verb == "STARTTLS":
+                reply("220 go ahead")
+                connection = self.secure(connection)
+                lines = connection.makefile("rb")
+            elif verb == "AUTH":
+                _, user, password = base64.b64decode(line.split()[2]).decode().split("\0")
+                self.logins.append((user, password))
+                reply("235 welcome" if password == PASSWORD else f"535 {password} is wrong: {line}")
+            elif verb == "RCPT":
+                recipient = line[line.index("<") + 1 : line.index(">")]
+                if recipient in self.refused:
+                    reply("450 mailbox \x1b[2J busy")
+                else:
+                    recipients.append(recipient)
+                    reply("250 ok")
+            elif verb == "DATA":
+                reply("354 go ahead")
+                message = b""
+                while (part := lines.readline()) not in (b".\r\n", b""):
+                    message += part
+                self.mails.append((recipients, email.message_from_bytes(message)))
+                if not self.confirms:
+                    break
+                reply("250 queued")
+            else:
+                reply("221 bye" if verb == "QUIT" else "250 ok")
+        lines.close()
+        connection.close()

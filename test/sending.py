@@ -1,0 +1,66 @@
+#!/usr/bin/env python3
+"""Runs the built program against a relay that speaks real SMTP and TLS."""
+from beacons import NOMINAL, SAFE, beacon, run, write_capture
+from fake_relay import PASSWORD, Relay, make_certificate
+
+ANN, BO = "ann@example.com", "bo@example.com"
+ALERT = "SAFE MODE entered at 2027-01-07T00:00:20Z"
+DIGEST = "Pass digest 2027-01-07T00:00:10Z: 1 safe-mode entry, last mode safe"
+
+make_certificate()
+write_capture("north.cap", [beacon(1, NOMINAL), beacon(2, SAFE, flags=1)])
+write_capture("south.cap", [beacon(1, NOMINAL), beacon(3, SAFE, flags=1)])
+
+
+def send(relay, options="", password=PASSWORD):
+    result = run(
+        f"send north.cap south.cap --relay {relay.address} --from ops@example.com"
+        f" --to {ANN} --to {BO} {options}",
+        RELAY_PASSWORD=password,
+        SSL_CERT_FILE="relay.pem",
+    )
+    assert password not in result.stdout + result.stderr
+    return result
+
+
+def expect_failure(result, message):
+    assert (result.returncode, result.stderr) == (1, message), result
+
+
+# Each kind of connection delivers the alert and then the digest.
+for tls, login in [("starttls", "--user ops"), ("implicit", "--user ops"), ("off", "")]:
+    relay = Relay(tls)
+    result = send(relay, f"--tls {tls} {login}")
+    assert result.returncode == 0, result
+    assert relay.inbox(ANN) == relay.inbox(BO) == [ALERT, DIGEST], relay.mails
+    assert set(relay.logins) == ({("ops", PASSWORD)} if login else set())
+
+# A wrong password is tried once, and isn't shown even though the relay repeats it.
+relay = Relay("starttls")
+result = send(relay, "--user ops", password="wrong-donkey")
+expect_failure(result, "beacon-mail: the relay refused the login, with code 535\n")
+assert (len(relay.logins), relay.mails) == (1, [])
+
+# A relay that offers no encryption gets neither the password nor the mail.
+relay = Relay("off")
+expect_failure(send(relay, "--user ops"), "beacon-mail: the relay doesn't offer STARTTLS\n")
+assert (relay.logins, relay.mails) == ([], [])
+
+# One refused recipient doesn't hold up the other.
+relay = Relay("starttls")
+relay.refused = {BO}
+expect_failure(
+    send(relay),
+    f'beacon-mail: "{ALERT}" wasn\'t sent to {BO}: the relay said 450 mailbox \ufffd[2J busy\n'
+    f"beacon-mail: not all of the mail was sent to {BO}\n",
+)
+assert (relay.inbox(ANN), relay.inbox(BO)) == ([ALERT, DIGEST], [])
+
+# An alert that the relay doesn't confirm holds back the digest.
+relay = Relay("off")
+relay.confirms = False
+expect_failure(
+    send(relay, "--tls off"),
+    "beacon-mail: the relay closed the connection, so the last mail may or may not have been sent\n",
+)
+assert relay.inbox(ANN) == [ALERT]
