@@ -9,7 +9,18 @@ FakeMailer is Mailer {
   }
 }
 
-with Mailer = FakeMailer {}
+type FakeLog { entries: List<(Text, Text)> = [] }
+
+FakeLog is SentLog {
+  fn has(self, letter: Letter, member: Email) -> Bool { @entries.has((letter.key, member)) }
+
+  fn add(edit self, letter: Letter, members: [Email]) -> SentLog.add {
+    for member in members { @entries.push((letter.key, member)) }
+    :done
+  }
+}
+
+with Mailer = FakeMailer {}, SentLog = FakeLog {}
 
 const ann = "ann@example.com"
 const bo = "bo@example.com"
@@ -49,4 +60,26 @@ test "sending stops when the relay can't be used" {
   Mailer.send.answer_next(:failed(RelayError { reason: "down" }))
   expect deliver(pass_mail(2), team) fails RelayError { reason: "down" }
   expect Mailer.send.calls.size == 1
+}
+
+type LetterIndex = Int where 0 <= it <= 3
+
+test "after any refusals, a last run leaves everyone with each letter once, and the digest last" (
+  runs: List<List<(LetterIndex, Bool)>>,
+) {
+  mail = pass_mail(3)
+  keys = (mail.alerts + [mail.digest]).map(letter => letter.key)
+  for refusals in runs {
+    Mailer.refused =
+      refusals.map(((index, is_ann)) => (keys[index], team[if is_ann { 0 } else { 1 }]))
+    _ = deliver(mail, team)
+  }
+
+  Mailer.refused = []
+  expect deliver(mail, team) == team
+  for member in team {
+    received = Mailer.inbox.filter(line => line.ends_with(member))
+    expect received.sorted() == keys.map(key => "{key} {member}")
+    expect received.last() == "digest {member}"
+  }
 }

@@ -5,11 +5,12 @@ import printf
 import settings
 import system
 import ./capture { Capture }
-import ./delivery { Email, Mailer }
+import ./delivery { Email, Mailer, SentLog }
 import ./letter { Letter }
 import ./login { Login }
 import ./pass { PassMail }
 import ./relay { Encryption, Relay }
+import ./sent_file { SentFile }
 
 // Decodes a pass's beacon frames, and mails the team its safe-mode alerts and then its digest.
 type Command =
@@ -24,6 +25,7 @@ data SendOptions {
   user: Text?,                  // sign in as NAME, with the password in RELAY_PASSWORD
   from: Email,                  // the sender
   to: Team,                     // a recipient
+  sent_log: cli.File?,          // the record of what's been sent (default: sent-mail.log)
 }
 
 SendOptions is cli.Cli {
@@ -73,6 +75,15 @@ fn read_login(options: SendOptions) -> Login? {
   credentials
 }
 
+fn open_sent_log(named: cli.File?, captures: [cli.File]) -> SentFile {
+  path: Path = named?.path() else "sent-mail.log"
+  if captures.any(file => io.is_same_file(file.path(), path)) {
+    fail Failure.not_started("the sent log can't be one of the capture files")
+  }
+
+  sent_file.open(path)
+}
+
 fn send(files: [cli.File], options: SendOptions) {
   credentials = read_login(options)
   mail = read_pass(files)
@@ -82,12 +93,18 @@ fn send(files: [cli.File], options: SendOptions) {
   for alert in mail.alerts { Console.print(alert.subject) }
   Console.print(mail.digest.subject)
 
-  with Mailer = Relay {
+  var log = open_sent_log(options.sent_log, files) catch io.Error(e) {
+    fail Failure.not_started("can't open the sent log: {e}")
+  }
+
+  mailer = Relay {
     address: options.relay,
     encryption: options.tls,
     login: credentials,
     sender: options.from,
-  } {
+  }
+
+  with Mailer = mailer, SentLog = edit log {
     served = delivery.deliver(mail, team) catch e { fail Failure.incomplete(e.reason) }
     missed = team.filter(member => not served.has(member))
     if not missed.is_empty() {
@@ -95,7 +112,7 @@ fn send(files: [cli.File], options: SendOptions) {
     }
   }
 
-  Console.print("All of this has been sent to {team.join(", ")}.")
+  Console.print("Sent {log.new_letter_count.with_noun("mail", "mails")}. Nothing is left to send.")
 }
 
 fn run(command: Command) {

@@ -1,7 +1,8 @@
 // These tests run the real main on a simulated machine.
+import tasks
 import server/scenarios {
   Checkpoint, CommandResult, checkpoint, mail_relay_address, run_command, set_certificate_problem,
-  set_peer,
+  read_file, set_disk_fault, set_peer, write_file,
 }
 import ./samples { beacon, file_of, nominal, safe }
 
@@ -47,9 +48,8 @@ fn inbox(since: Checkpoint, name: Str) -> List<Text> {
 test "everyone gets each alert once, and then the digest" with scenarios {
   with_pass(() => {
     since = checkpoint()
-    expect run_command(send_command("--to bo@example.com --to ANN@example.com")) == CommandResult {
-      stdout: "{subjects.join("\n")}\nAll of this has been sent to ann@example.com, bo@example.com.\n",
-    }
+    expect run_command(send_command("--to bo@example.com --to ANN@example.com"))
+      == CommandResult { stdout: "{subjects.join("\n")}\nSent 3 mails. Nothing is left to send.\n" }
 
     expect inbox(since, "ann") == subjects
     expect inbox(since, "bo") == subjects
@@ -100,5 +100,73 @@ test "a login needs a password and encryption" with scenarios {
       exit_code: 2,
       stderr: "beacon-mail: --user can't be used with --tls off\n",
     }
+  })
+}
+
+test "a run that's repeated sends nothing more" with scenarios {
+  with_pass(() => {
+    (command, since) = (send_command(), checkpoint())
+    expect run_command(command).exit_code == 0
+    expect run_command(command).stdout.ends_with("Sent 0 mails. Nothing is left to send.\n")
+    expect inbox(since, "ann") == subjects
+  })
+}
+
+test "two runs at once send each mail once" with scenarios {
+  with_pass(() => {
+    (command, since) = (send_command(), checkpoint())
+    codes = simulate(only: [], () => tasks.map_index(2, _ => run_command(command).exit_code))
+    expect codes == [0, 0]
+    expect inbox(since, "ann") == subjects
+  })
+}
+
+test "whatever fails, a second run completes the mail, in order" with scenarios {
+  with_pass(() => {
+    (command, since) = (send_command(), checkpoint())
+    _ = simulate(() => run_command(command))
+    expect run_command(command).exit_code == 0
+
+    // A mail is repeated if the fault came between sending it and logging it. Its Message-ID is the
+    // same, so look at what a mailbox that hides second copies would show.
+    var shown = Map<Text, Text>()
+    for mail in since.outgoing_calls("MAIL") {
+      shown[mail.header("message-id")] = mail.header("subject")
+    }
+
+    expect shown.values() == subjects
+  })
+}
+
+test "a line of the sent log that was cut short loses no alert, and spoils no other line"
+    with scenarios {
+  with_pass(() => {
+    (command, since) = (send_command("--sent-log log"), checkpoint())
+    line = "alert-1799280020-1 <ann@example.com>"
+    part = line[..each(1, 18, line.size - 1)]
+    write_file("log", part)
+    expect run_command(command).exit_code == 0
+    expect inbox(since, "ann") == subjects
+    expect (read_file("log") else "").starts_with("{part}\n{line}\n")
+  })
+}
+
+test "a full disk holds up no mail" with scenarios {
+  with_pass(() => {
+    (command, since) = (send_command(), checkpoint())
+    write_file("sent-mail.log", "")
+    set_disk_fault(:full)
+    run = run_command(command)
+    expect run.exit_code == 0
+    expect run.stderr.count("warning: another run may send") == 3
+    expect inbox(since, "ann") == subjects
+  })
+}
+
+test "the sent log can't be a capture file" with scenarios {
+  with_pass(() => {
+    run = run_command(send_command("--sent-log south"))
+    expect run.exit_code == 2
+    expect run.stderr == "beacon-mail: the sent log can't be one of the capture files\n"
   })
 }

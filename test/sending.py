@@ -15,7 +15,7 @@ write_capture("south.cap", [beacon(1, NOMINAL), beacon(3, SAFE, flags=1)])
 def send(relay, options="", password=PASSWORD):
     result = run(
         f"send north.cap south.cap --relay {relay.address} --from ops@example.com"
-        f" --to {ANN} --to {BO} {options}",
+        f" --to {ANN} --to {BO} --sent-log {relay.address}.log {options}",
         RELAY_PASSWORD=password,
         SSL_CERT_FILE="relay.pem",
     )
@@ -46,7 +46,7 @@ relay = Relay("off")
 expect_failure(send(relay, "--user ops"), "beacon-mail: the relay doesn't offer STARTTLS\n")
 assert (relay.logins, relay.mails) == ([], [])
 
-# One refused recipient doesn't hold up the other.
+# One refused recipient doesn't hold up the other, and a second run sends just what's missing.
 relay = Relay("starttls")
 relay.refused = {BO}
 expect_failure(
@@ -55,8 +55,11 @@ expect_failure(
     f"beacon-mail: not all of the mail was sent to {BO}\n",
 )
 assert (relay.inbox(ANN), relay.inbox(BO)) == ([ALERT, DIGEST], [])
+relay.refused = set()
+assert send(relay).returncode == 0
+assert relay.inbox(ANN) == relay.inbox(BO) == [ALERT, DIGEST]
 
-# An alert that the relay doesn't confirm holds back the digest.
+# An alert that the relay doesn't confirm holds back the digest, and is sent again as the same mail.
 relay = Relay("off")
 relay.confirms = False
 expect_failure(
@@ -64,3 +67,7 @@ expect_failure(
     "beacon-mail: the relay closed the connection, so the last mail may or may not have been sent\n",
 )
 assert relay.inbox(ANN) == [ALERT]
+relay.confirms = True
+assert send(relay, "--tls off").returncode == 0
+assert relay.inbox(ANN) == [ALERT, ALERT, DIGEST]
+assert [mail["Message-ID"] for _, mail in relay.mails[:2]] == ["<alert-1799280020-1@example.com>"] * 2

@@ -1,0 +1,47 @@
+// Keeps the sent log in a text file, with a line such as "alert-1799280020-1 <ann@example.com>" for
+// each letter and recipient. A line that was cut short matches nothing, so a crash can cause a
+// second copy, but not a lost alert.
+import io
+import ./delivery { Email, SentLog }
+import ./letter { Letter }
+
+pub type SentFile {
+  appender: io.Appender,
+  lines: Set<Text>,
+  pub readonly new_letter_count: Int = 0,
+}
+
+// Other runs wait here until this one drops the file, so that two can't both send the same letter.
+pub fn open(path: Path) -> SentFile {
+  var appender = io.open_appender(path)
+  text = appender.file.read_all().utf8_lossy()
+  if not text.is_empty() and not text.ends_with("\n") { appender.add("\n") }
+
+  var lines = Set<Text>()
+  for line in text.lines() { lines.add(line) }
+  SentFile { appender, lines }
+}
+
+fn line_for(letter: Letter, member: Email) -> Text { "{letter.key} <{member.lower_ascii()}>" }
+
+pub SentFile is SentLog {
+  fn has(self, letter: Letter, member: Email) -> Bool { @lines.has(line_for(letter, member)) }
+
+  fn add(edit self, letter: Letter, members: [Email]) -> SentLog.add {
+    lines = members.map(member => line_for(letter, member))
+    @lines.extend(lines)
+    @new_letter_count += 1
+
+    // A full disk mustn't hold up the remaining alerts, so this only warns.
+    @append(lines) catch e {
+      io.print_error("beacon-mail: warning: another run may send \"{letter.subject}\" again: {e}")
+    }
+
+    :done
+  }
+}
+
+fn SentFile.append(edit self, lines: [Text]) {
+  @appender.add("{lines.join("\n")}\n")
+  @appender.sync()
+}
