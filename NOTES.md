@@ -10,7 +10,10 @@
    says that the mode before is unknown. So a spacecraft that stays in safe mode causes one such alert
    for each pass.
 3. **Can the spacecraft's clock go back?** It's assumed to keep running through a restart, since the
-   stations' frames are merged by it.
+   stations' frames are merged by it. If time goes backward in a capture, the digest warns of it.
+4. **What if it can't be known whether an alert went out?** If the relay never confirms a mail, or the
+   run dies before logging it, the next run sends it again with the same Message-ID. That can break
+   "exactly one", but a second copy does less harm than a lost alert.
 
 ## Rules that must always hold
 
@@ -20,3 +23,26 @@
 4. A frame whose checksum fails is counted, and nothing in it is believed.
 5. Decoding a valid frame and encoding it again gives back the same bytes.
 6. The relay's password is never printed, and never sent without encryption.
+
+## Other rules
+
+- An entry's time and flags are those of the first frame that any station heard in safe mode. Its
+  mode before is that of the last frame heard before it.
+- A run should be given all of a pass's captures, and only that pass's. One capture is accepted. If a
+  later run adds frames, it sends a new digest, and a new alert if they change an entry's time or the
+  mode before it.
+- Frames are ordered by spacecraft time, and then by counter. Only identical frames are merged.
+- A mode number with no name is valid, and is shown as "mode 9".
+- Bytes that aren't part of a valid frame count as failed frames, one for each 22 bytes of a stretch
+  and one for any rest. A frame that's damaged at both stations counts twice.
+- A frame is lost if its counter is missing between two valid frames, so a frame that was only heard
+  damaged is both failed and lost. Losses before the first frame, after the last or across a restart
+  of the counter aren't counted.
+- A pass with no valid frame gets a digest, on every run.
+- If any capture can't be read, nothing is sent.
+- A recipient whose alert is refused gets the other alerts but not the digest, and everyone else's
+  mail goes on. Any other trouble with the relay ends the run. Nothing is retried within a run.
+- `send` prints each mail's subject before it contacts the relay.
+- Addresses that differ only in case are one recipient.
+- Runs that share a sent log take turns. If the log can't be opened, nothing is sent. If it then can't
+  be written, the run warns and carries on.
