@@ -40,5 +40,7 @@ pub fn read(station: Str, bytes: [u8]) -> Capture {
 fn frame_at(bytes: [u8], at: Int) -> Frame? { frame.decode(try bytes.slice(at, at + frame_size)) }
 
 spec fn is_in_file(found: Frame, bytes: [u8]) -> Bool {
-  any at in 0..bytes.size { frame_at(bytes, at) == found }
+  any at in 0..bytes.size {
+    at + frame_size <= bytes.size and frame.decode(bytes[at..at + frame_size]) == found
+  }
 }
