@@ -1,6 +1,7 @@
 #!/usr/bin/env python3
-"""Previews a pass of half a million frames, which is far more than a real one has."""
+"""Previews and sends a pass of half a million frames, which is far more than a real one has."""
 from beacons import NOMINAL, SAFE, beacon, run, write_capture
+from fake_relay import Relay
 
 frames = [beacon(n, SAFE if n % 1000 >= 990 else NOMINAL) for n in range(500_000)]
 write_capture("north.cap", frames[:300_000])
@@ -11,3 +12,18 @@ assert result.returncode == 0, result.stderr
 assert result.stdout.count("Subject: SAFE MODE entered") == 500
 assert "Received         500000\n" in result.stdout
 assert "Lost             0 " in result.stdout
+
+# Each marker makes the search try a checksum, so this is the slowest kind of damage.
+write_capture("noise.cap", [bytes.fromhex("1acffc1d") * 5_500_000])
+result = run("preview noise.cap")
+assert result.returncode == 0, result.stderr
+assert "noise.cap  0 valid, 1000000 failed checksum" in result.stdout
+
+relay = Relay("off")
+result = run(
+    f"send north.cap south.cap --relay {relay.address} --tls off"
+    " --from ops@example.com --to ann@example.com"
+)
+assert result.returncode == 0, result.stderr
+inbox = relay.inbox("ann@example.com")
+assert len(inbox) == len(set(inbox)) == 501 and inbox[-1].startswith("Pass digest")
