@@ -60,3 +60,20 @@ test "a digest warns when the counter restarts or the clock goes back" {
   reset = digest_of([heard("north", [beacon(8, nominal), beacon(0, safe)])])
   expect reset.body.contains("Warning: time goes backward in north.")
 }
+
+test "a digest warns of each capture in which time goes backward, and of no other" {
+  in_order = [beacon(1, nominal), beacon(1, nominal), beacon(2, nominal)]
+  backward = [beacon(1, nominal), beacon(3, nominal), beacon(2, nominal)]
+  stations = [
+    ("north", each(false, true)),
+    ("south", each(false, true)),
+    ("east", each(false, true)),
+  ]
+  digest = digest_of(
+    stations.map(((name, goes_back)) => heard(name, if goes_back { backward } else { in_order }))
+  )
+  for (name, goes_back) in stations {
+    expect digest.body.count("Warning: time goes backward in {name}.")
+      == if goes_back { 1 } else { 0 }
+  }
+}

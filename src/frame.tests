@@ -30,8 +30,30 @@ test "a frame that is too short or too long is refused" (frame: Frame) {
   expect decode(bytes + [0]) is none
 }
 
+// These two tables are the ones in README.md.
+test mode_name {
+  0   => "boot"
+  1   => "nominal"
+  2   => "payload"
+  3   => "detumble"
+  4   => "safe"
+  5   => "mode 5"
+  200 => "mode 200"
+}
+
+test names_of_flags {
+  0x00 => []
+  0x01 => ["low battery"]
+  0x02 => ["too hot"]
+  0x04 => ["too cold"]
+  0x08 => ["watchdog reset"]
+  0x10 => ["attitude lost"]
+  0x20 => ["memory error"]
+  0x40 => ["radio fault"]
+  0x80 => ["payload fault"]
+}
+
 expect mode_name(safe_mode) == "safe"
-expect mode_name(200) == "mode 200"
 expect names_of_flags(0x89) == ["low battery", "watchdog reset", "payload fault"]
 expect names_of_flags(0xff).size == 8
 expect time_text(0) == "1970-01-01T00:00:00Z"

@@ -58,6 +58,22 @@ test "everyone gets each alert once, and then the digest" with scenarios {
   })
 }
 
+test "an entry gets its alert whichever capture it's in" with scenarios {
+  with_pass(() => {
+    write_file("east", file_of([beacon(6, nominal), beacon(7, safe)]))
+    files =
+      each("east north south", "north east south", "north south east", "north south north east")
+    (command, since) = (send_command().replace("north south", files), checkpoint())
+    expect run_command(command).exit_code == 0
+    expect inbox(since, "ann") == [
+      subjects[0],
+      subjects[1],
+      "SAFE MODE entered at 2027-01-07T00:01:10Z",
+      "Pass digest 2027-01-07T00:00:10Z: 3 safe-mode entries, last mode safe",
+    ]
+  })
+}
+
 test "the operator sees the alerts even if the relay fails" with scenarios {
   with_pass(() => {
     command = send_command()
