@@ -35,6 +35,8 @@
 - A mode number with no name is valid, and is shown as "mode 9".
 - Bytes that aren't part of a valid frame count as failed frames, one for each 22 bytes of a stretch
   and one for any rest. A frame that's damaged at both stations counts twice.
+- Any 22 bytes with the right marker and checksum are a frame, even if they overlap another. So a frame
+  that lost its last byte is valid if the next frame happens to begin with that byte.
 - A frame is lost if its counter is missing between two valid frames, so a frame that was only heard
   damaged is both failed and lost. Losses before the first frame, after the last or across a restart
   of the counter aren't counted.

@@ -31,3 +31,15 @@ test "a frame is found after any noise" (noise: List<u8>) {
   expect capture.frames == [beacon(2, safe)]
   expect capture.damaged_count == noise.size.ceil_div(frame_size)
 }
+
+// One checksum in 256 ends with the byte that a sync marker begins with.
+test "a frame that lost its last byte spoils no other, even if the next frame supplies that byte" {
+  cut_short = List
+      .filled_by(5000, n => beacon(n, nominal))
+      .first_where(sent => frame.encode(sent)[21] == 0x1a)
+    else panic("some checksum ends with 1A")
+  entry = beacon(5000, safe)
+  capture = read("north", copy frame.encode(cut_short)[..21] + file_of([entry]))
+  expect capture.frames == [cut_short, entry]
+  expect capture.damaged_count == 0
+}

@@ -15,6 +15,7 @@ import time { Timestamp }
 pub const frame_size = 22
 const checksum_offset = 18
 const sync_marker: u32 = 0x1acf_fc1d
+pub const first_byte = u8(sync_marker >> 24)
 
 // Any byte is a mode, so that a mode this tool has no name for can't hide a safe-mode entry.
 pub type Mode = u8
@@ -85,7 +86,10 @@ pub fn encode(frame: Frame) -> List<u8> {
 // Returns none unless `bytes` are exactly one frame, with the right marker and checksum.
 pub fn decode(bytes: [u8]) -> Frame? {
   claim if result is some(frame) { encode(frame) == bytes }
-  claim if result is not none { bytes.be32(18) == crc.crc32(0, bytes[..18]) }
+  claim (result is not none)
+    == (bytes.size == 22
+      and bytes.be32(0) == 0x1acf_fc1d
+      and bytes.be32(18) == crc.crc32(0, bytes[..18]))
 
   if bytes.size != frame_size or bytes.be32(0) != sync_marker { return none }
   if bytes.be32(checksum_offset) != crc.crc32(0, bytes[..checksum_offset]) { return none }
