@@ -4,6 +4,8 @@ import ./letter { Letter }
 import ./timeline { EntryId, SafeEntry }
 
 pub fn write(entry: SafeEntry) -> Letter {
+  claim result.key == key_text(entry.id)
+
   time = time_text(entry.id.time)
   (subject, mode_before) = if entry.id.mode_before is some(mode) {
     ("SAFE MODE entered at {time}", mode_name(mode))
@@ -24,5 +26,34 @@ pub fn write(entry: SafeEntry) -> Letter {
 }
 
 fn key_of(id: EntryId) -> Text {
+  claim result == key_text(id)
+
   if id.mode_before is some(mode) { "alert-{id.time}-{mode}" } else { "alert-{id.time}-unknown" }
+}
+
+// Sent logs hold these keys, so a new spelling would send old alerts again.
+pub spec fn key_text(id: EntryId) -> [u8] {
+  "alert-".bytes + signed_decimal(id.time) + ['-'] + mode_text(id.mode_before)
+}
+
+spec fn mode_text(mode_before: frame.Mode?) -> [u8] {
+  if mode_before is some(mode) { signed_decimal(mode) } else { "unknown".bytes }
+}
+
+// The sent log knows an alert only by its key, so two entries with one key would lose an alert.
+pub proof fn keys_differ(a: EntryId, b: EntryId) {
+  about key_text(a), key_text(b)
+  claim (key_text(a) == key_text(b)) == (a == b)
+
+  joined_parts_match(
+    signed_decimal(a.time),
+    mode_text(a.mode_before),
+    '-',
+    signed_decimal(b.time),
+    mode_text(b.mode_before),
+  )
+  prove key_text(a)[6..] == signed_decimal(a.time) + ['-'] + mode_text(a.mode_before)
+  prove key_text(b)[6..] == signed_decimal(b.time) + ['-'] + mode_text(b.mode_before)
+  distinct_ints_print_differently(a.time, b.time)
+  if a.mode_before is some(x) and b.mode_before is some(y) { distinct_ints_print_differently(x, y) }
 }

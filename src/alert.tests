@@ -35,3 +35,9 @@ test "different entries have different keys" {
 
   expect keys.size == 130 * 257
 }
+
+test "any entry's key fits a Message-ID" (entry: SafeEntry) {
+  key = write(entry).key
+  expect 8 <= key.size <= 60
+  expect key.bytes.all(byte => byte.is_letter() or byte.is_digit() or byte == '-')
+}

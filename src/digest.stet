@@ -11,6 +11,8 @@ type Celsius = Decimal(1)
 
 // `frames` is the captures' merged timeline.
 pub fn write(captures: [Capture], frames: [Frame], entry_count: Int, now: Moment) -> Letter {
+  claim result.key.starts_with("digest-")
+
   if frames.is_empty() {
     return Letter {
       key: "digest-empty-{now.ms()}",  // Only the time of the run tells such passes apart.

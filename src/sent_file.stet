@@ -24,10 +24,30 @@ pub fn open(path: Path) -> SentFile {
 
 fn line_for(letter: Letter, member: Email) -> Text { "{letter.key} <{member.lower_ascii()}>" }
 
+// A line of the log stands for one letter and one recipient, and for no others.
+pub proof fn lines_differ(a: Letter, ann: Email, b: Letter, bo: Email) {
+  claim (line_for(a, ann) == line_for(b, bo))
+    == (a.key == b.key and ann.lower_ascii() == bo.lower_ascii())
+
+  joined_parts_match(
+    a.key,
+    "<".bytes + ann.lower_ascii() + ">",
+    ' ',
+    b.key,
+    "<".bytes + bo.lower_ascii() + ">",
+  )
+}
+
 pub SentFile is SentLog {
   fn has(self, letter: Letter, member: Email) -> Bool { @lines.has(line_for(letter, member)) }
 
   fn add(edit self, letter: Letter, members: [Email]) -> SentLog.add {
+    // It adds a line for each of these members, and no other.
+    claim every line: Text {
+      @lines.has(line)
+        == ((old @lines).has(line) or any member in members { line == line_for(letter, member) })
+    }
+
     lines = members.map(member => line_for(letter, member))
     @lines.extend(lines)
     @new_letter_count += 1
