@@ -83,3 +83,10 @@ test "after any refusals, a last run leaves everyone with each letter once, and 
     expect received.last() == "digest {member}"
   }
 }
+
+test "each letter is logged for those it was accepted for, before the next is sent" {
+  Mailer.send.answer_next(:accepted_for([ann]))
+  Mailer.send.answer_next(each(:failed(RelayError { reason: "down" }), :malformed))
+  expect deliver(pass_mail(2), team) fails RelayError { .. }
+  expect SentLog.entries == [("alert-0", ann)]
+}
