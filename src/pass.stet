@@ -11,7 +11,16 @@ pub fn mail_for(captures: [Capture], now: Moment) -> PassMail {
   claim result.alerts
     == timeline.safe_entries(timeline.merge(captures)).map(entry => alert.write(entry))
 
+  // The digest is of every capture and their whole timeline, and counts the alerts that go with it.
+  claim result.digest == digest.write(captures, timeline.merge(captures), result.alerts.size, now)
   claim has_distinct_keys(result)
+
+  // No station hears safe mode without there being an alert.
+  claim every capture in captures {
+    every heard in capture.frames {
+      if heard.mode == 4 { not result.alerts.is_empty() }
+    }
+  }
 
   frames = timeline.merge(captures)
   entries = timeline.safe_entries(frames)

@@ -24,6 +24,12 @@ pub fn gaps_in(frames: [Frame]) -> Gaps {
     frames.size + result.lost == Int(frames[frames.size - 1].counter) - frames[0].counter + 1
   }
 
+  // Either way, the lost frames are the counters skipped between neighbors.
+  claim result.lost
+    == range_list(1, frames.size).sum(i => max(frames[i].counter - frames[i - 1].counter - 1, 0))
+  claim result.restarts
+    == range_list(1, frames.size).count(i => frames[i].counter <= frames[i - 1].counter)
+
   var gaps = Gaps {}
   for i in 1..frames.size {
     step = Int(frames[i].counter) - frames[i - 1].counter
@@ -37,8 +43,27 @@ pub fn gaps_in(frames: [Frame]) -> Gaps {
 pub data ModePeriod { mode: Mode, first_time: u32, last_time: u32 }
 
 pub fn mode_history(frames: [Frame]) -> List<ModePeriod> {
+  // There's a period for each run of frames in one mode, in order, from its first frame to its
+  // last.
+  claim result.size == run_starts(frames, frames.size).size
+  claim every k in 0..result.size { is_period_of_run(result[k], frames, k, frames.size) }
+
+  // No mode that was heard is left out, and no change of mode is made up.
+  claim every heard in frames {
+    any period in result { period.mode == heard.mode }
+  }
+
+  claim every k in 1..result.size { result[k - 1].mode != result[k].mode }
+
   var periods = List<ModePeriod>()
-  for heard in frames {
+  for at, heard in frames {
+    invariant periods.size == run_starts(frames, at).size
+    invariant if at > 0 {
+      periods.size > 0 and periods[periods.size - 1].mode == frames[at - 1].mode
+    }
+
+    invariant every k in 0..periods.size { is_period_of_run(periods[k], frames, k, at) }
+
     if periods.last()?.mode == heard.mode {
       periods[periods.size - 1].last_time = heard.time
     } else {
@@ -47,4 +72,19 @@ pub fn mode_history(frames: [Frame]) -> List<ModePeriod> {
   }
 
   periods
+}
+
+// The positions before `end` at which a run of one mode begins.
+spec fn run_starts(frames: [Frame], end: Int) -> [Int] {
+  range_list(0, end).filter(i => i == 0 or frames.get(i)?.mode != frames.get(i - 1)?.mode)
+}
+
+// `period` describes run number `k` of the frames before `end`.
+spec fn is_period_of_run(period: ModePeriod, frames: [Frame], k: Int, end: Int) -> Bool {
+  starts = run_starts(frames, end)
+  next_start = starts.get(k + 1) else end
+  starts.get(k) is some(start)
+    and frames.get(start)?.mode == period.mode
+    and frames.get(start)?.time == period.first_time
+    and frames.get(next_start - 1)?.time == period.last_time
 }
