@@ -38,12 +38,56 @@ type Team = List<Email> where it.size > 0
 // `not_started` means that nothing was sent, and `incomplete` that some of the mail may have been.
 type Failure = not_started(Text) | incomplete(Text)
 
+// A run delivers at most once: the mail of all the captures named, to all the addresses named.
+claim before delivery.deliver(mail, team) {
+  delivery.deliver never called
+    and any cli.read<Command>(_, _, _, _, _) returned :send(files, options) {
+      is_mail_of(files, mail) and is_team_of(options.to, team)
+    }
+}
+
+claim never uses Mailer.send except [delivery.deliver]
+
+spec fn is_mail_of(files: [cli.File], mail: PassMail) -> Bool {
+  any pass.mail_for(captures, _) returned made {
+    made == mail
+      and captures.size == files.size
+      and every i in 0..files.size { is_capture_of(files[i], captures[i]) }
+  }
+}
+
+spec fn is_capture_of(file: cli.File, found: Capture) -> Bool {
+  any io.read(path, _) returned bytes { path == file.path() and capture.is_read_from(found, bytes) }
+}
+
+// The team has each address once, whatever its case, and no others.
+spec fn is_team_of(addresses: [Email], team: [Email]) -> Bool {
+  (every member in team { addresses.has(member) })
+    and (every address in addresses {
+      any member in team { member.lower_ascii() == address.lower_ascii() }
+    })
+    and every j in 0..team.size {
+      every i in 0..j { team[i].lower_ascii() != team[j].lower_ascii() }
+    }
+}
+
 fn read_pass(files: [cli.File]) -> PassMail {
-  captures = files.map(file => read_capture(file)) catch e { fail Failure.not_started("{e}") }
+  claim if succeeds { is_mail_of(files, result) and pass.has_distinct_keys(result) }
+
+  var captures = List<Capture>()
+  for at, file in files {
+    invariant captures.size == at and every i in 0..at { is_capture_of(files[i], captures[i]) }
+
+    found = read_capture(file) catch e { fail Failure.not_started("{e}") }
+    captures.push(found)
+  }
+
   pass.mail_for(captures, Clock.now())
 }
 
 fn read_capture(file: cli.File) -> Capture {
+  claim if succeeds { is_capture_of(file, result) }
+
   capture.read(printf.replace_control_chars(file.text()), io.read(file.path()))
 }
 
@@ -56,9 +100,13 @@ fn preview(files: [cli.File]) {
 }
 
 fn without_repeats(addresses: [Email]) -> List<Email> {
+  claim is_team_of(addresses, result)
+
   var team = List<Email>()
-  for address in addresses {
-    if not team.any(member => member.equals_no_case_ascii(address)) { team.push(address) }
+  for at, address in addresses {
+    invariant is_team_of(addresses[..at], team)
+
+    if not team.any(member => member.lower_ascii() == address.lower_ascii()) { team.push(address) }
   }
 
   team
@@ -85,6 +133,13 @@ fn open_sent_log(named: cli.File?, captures: [cli.File]) -> SentFile {
 }
 
 fn send(files: [cli.File], options: SendOptions) {
+  // It succeeds only if the whole team has all the mail.
+  claim if succeeds {
+    any delivery.deliver(_, team) returned served {
+      every member in team { served.has(member) }
+    }
+  }
+
   credentials = read_login(options)
   mail = read_pass(files)
   team = without_repeats(options.to)
@@ -127,6 +182,11 @@ fn report(exit_code: u8, message: Str) -> u8 {
 }
 
 fn main() -> u8 {
+  // Once a `send` command has been read, the exit code is 0 only if sending succeeded.
+  claim if result == 0 {
+    after cli.read<Command>(_, _, _, _, _) returned :send(_, _) { send returned _ }
+  }
+
   command = cli.read<Command>("beacon-mail") catch e { return cli.report(e) }
   run(command) catch failure {
     return match failure {
