@@ -159,11 +159,11 @@ test "a line of the sent log that was cut short loses no alert, and spoils no ot
   with_pass(() => {
     (command, since) = (send_command("--sent-log log"), checkpoint())
     line = "alert-1799280020-1 <ann@example.com>"
-    part = line[..each(1, 18, line.size - 1)]
+    part = line[..each(1..line.size)]
     write_file("log", part)
     expect run_command(command).exit_code == 0
     expect inbox(since, "ann") == subjects
-    expect (read_file("log") else "").starts_with("{part}\n{line}\n")
+    expect (read_file("log") else "").starts_with("{part}\n{line}\nalert-")
   })
 }
 
@@ -175,6 +175,46 @@ test "a full disk holds up no mail" with scenarios {
     run = run_command(command)
     expect run.exit_code == 0
     expect run.stderr.count("warning: another run may send") == 3
+    expect inbox(since, "ann") == subjects
+  })
+}
+
+test "a full disk holds up no mail even if the log's last line was cut short" with scenarios {
+  with_pass(() => {
+    (command, since) = (send_command(), checkpoint())
+    write_file("sent-mail.log", "alert-17")
+    set_disk_fault(:full)
+    expect run_command(command).exit_code == 0
+    expect inbox(since, "ann") == subjects
+  })
+}
+
+test "nothing is sent if the log can't be opened" with scenarios {
+  with_pass(() => {
+    (command, since) = (send_command("--sent-log missing/log"), checkpoint())
+    run = run_command(command)
+    expect run.exit_code == 2
+    expect run.stderr.starts_with("beacon-mail: can't open the sent log: ")
+    expect inbox(since, "ann") == []
+  })
+}
+
+test "the log knows a recipient in any case, and a new one gets all the mail" with scenarios {
+  with_pass(() => {
+    (command, since) = (send_command(), checkpoint())
+    expect run_command(command).exit_code == 0
+    expect run_command("{command.replace("ann@", "ANN@")} --to bo@example.com").exit_code == 0
+    expect inbox(since, "bo") == subjects
+    expect since.outgoing_calls("MAIL").size == 6
+  })
+}
+
+test "what a run has logged survives a power cut" with scenarios {
+  with_pass(() => {
+    (command, since) = (send_command(), checkpoint())
+    expect run_command(command).exit_code == 0
+    scenarios.power_loss()
+    expect run_command(command).exit_code == 0
     expect inbox(since, "ann") == subjects
   })
 }

@@ -8,18 +8,21 @@ import ./letter { Letter }
 pub type SentFile {
   appender: io.Appender,
   lines: Set<Text>,
+  ends_mid_line: Bool,
   pub readonly new_letter_count: Int = 0,
 }
 
 // Other runs wait here until this one drops the file, so that two can't both send the same letter.
 pub fn open(path: Path) -> SentFile {
-  var appender = io.open_appender(path)
+  // It adds nothing yet, so a full disk can't stop the run here.
+  claim io.Appender.add never called
+
+  appender = io.open_appender(path)
   text = appender.file.read_all().utf8_lossy()
-  if not text.is_empty() and not text.ends_with("\n") { appender.add("\n") }
 
   var lines = Set<Text>()
   for line in text.lines() { lines.add(line) }
-  SentFile { appender, lines }
+  SentFile { appender, lines, ends_mid_line: not text.is_empty() and not text.ends_with("\n") }
 }
 
 fn line_for(letter: Letter, member: Email) -> Text { "{letter.key} <{member.lower_ascii()}>" }
@@ -62,6 +65,8 @@ pub SentFile is SentLog {
 }
 
 fn SentFile.append(edit self, lines: [Text]) {
-  @appender.add("{lines.join("\n")}\n")
+  line_break = if @ends_mid_line { "\n" } else { "" }
+  @appender.add("{line_break}{lines.join("\n")}\n")
   @appender.sync()
+  @ends_mid_line = false
 }
