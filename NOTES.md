@@ -44,6 +44,7 @@
 - If any capture can't be read, nothing is sent.
 - A recipient whose alert is refused gets the other alerts but not the digest, and everyone else's
   mail goes on. Any other trouble with the relay ends the run. Nothing is retried within a run.
+- With `--user`, a refusal is reported by its code alone, since the relay's text may repeat the password.
 - `send` prints each mail's subject before it contacts the relay.
 - Addresses that differ only in case are one recipient.
 - Runs that share a sent log take turns. If the log can't be opened, nothing is sent. If it then can't

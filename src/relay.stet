@@ -28,10 +28,32 @@ pub Relay is Mailer {
 
 // Returns the recipients that the relay accepted the letter for, and reports the others.
 fn Relay.hand_over(self, letter: Letter, to: [Email]) -> List<Email> {
+  // The password is only handed over once the connection is encrypted.
+  claim before Login.sign_in(_, _, _) { Tls.connect returned :secured }
+
+  // It prints only refusals, with the reasons that this Relay words.
+  claim never uses Log except [report_refusal]
+  claim never uses Stdout
+  claim before report_refusal(_, _, reason) {
+    (any Relay.describe(relay, _, _) returned text {
+      text == reason and (relay.login is none) == (@login is none)
+    })
+      or any Relay.reply_text(relay, _, _) returned text {
+        text == reason and (relay.login is none) == (@login is none)
+      }
+  }
+
+  // A recipient only counts if the conversation ended with the message accepted.
+  claim if succeeds {
+    every member in result { to.has(member) }
+  }
+
+  claim if succeeds and not result.is_empty() { Session.run returned none }
+
   var session = @open_session(to)
   ending = session.run(self, compose(letter, @sender, to))
   if ending is some(failure) {
-    reason = session.describe(failure)
+    reason = @describe(session.client, failure)
     if not session.is_letter_refused(failure) { fail session.error(reason) }
     report_refusal(letter, to.join(", "), reason)
     return []
@@ -40,7 +62,7 @@ fn Relay.hand_over(self, letter: Letter, to: [Email]) -> List<Email> {
   var accepted = List<Email>()
   for index, member in to {
     if session.client.refusals.first_where(refusal => refusal.index == index) is some(refusal) {
-      report_refusal(letter, member, reply_text(refusal.raw_code, refusal.text))
+      report_refusal(letter, member, @reply_text(refusal.raw_code, refusal.text))
     } else {
       accepted.push(member)
     }
@@ -53,7 +75,12 @@ fn report_refusal(letter: Letter, recipients: Str, reason: Str) {
   io.print_error("beacon-mail: \"{letter.subject}\" wasn't sent to {recipients}: {reason}")
 }
 
-fn reply_text(code: Int, text: Str) -> Text {
+// A relay that knows the password may repeat it in any reply, and in any encoding.
+fn Relay.reply_text(self, code: Int, text: Str) -> Text {
+  if @login is not none {
+    return "the relay said {code} (its text is hidden, as it may repeat the password)"
+  }
+
   "the relay said {code} {printf.replace_control_chars(text.replace("\n", " "))}"
 }
 
@@ -80,7 +107,12 @@ fn compose(letter: Letter, sender: Email, to: [Email]) -> Text {
   message
 }
 
-type Session { connection: net.Conn, client: smtp.Client, is_message_complete: Bool = false }
+type Session {
+  connection: net.Conn,
+  client: smtp.Client,
+  is_encrypted: Bool,
+  is_message_complete: Bool = false,
+}
 
 fn Relay.open_session(self, to: [Email]) -> Session {
   options = smtp.Options {
@@ -101,7 +133,7 @@ fn Relay.open_session(self, to: [Email]) -> Session {
   }
 
   if @encryption is :implicit { secure(connection, @address) }
-  Session { connection, client }
+  Session { connection, client, is_encrypted: @encryption is :implicit }
 }
 
 fn secure(connection: net.Conn, address: settings.Peer) {
@@ -126,9 +158,11 @@ fn Session.run(edit self, relay: Relay, message: Str) -> smtp.Failure? {
       }
       :start_tls => {
         secure(@connection, relay.address)
+        @is_encrypted = true
         step = @client.confirm_tls(edit out)
       }
       :sign_in => {
+        if not @is_encrypted { panic("the client only signs in over TLS") }
         credentials = relay.login else panic("the client only signs in if there's a login")
         step = credentials.sign_in(edit @client, edit out)
       }
@@ -170,16 +204,34 @@ fn Session.error(self, reason: Str) -> RelayError {
   RelayError { reason: "{reason}{doubt}" }
 }
 
-fn Session.describe(self, failure: smtp.Failure) -> Text {
+fn Relay.describe(self, client: smtp.Client, failure: smtp.Failure) -> Text {
   match failure {
-    // The text of this reply is left out, because a relay may repeat the password in it.
-    :refused if @client.stage() is :sign_in =>
-      "the relay refused the login, with code {@client.code}"
-    :refused => reply_text(@client.code, @client.last_reply_text)
+    :refused if client.stage() is :sign_in => "the relay refused the login, with code {client.code}"
+    :refused => @reply_text(client.code, client.last_reply_text)
     :malformed => "the relay's reply made no sense"
     :no_tls => "the relay doesn't offer STARTTLS"
     :no_auth_method => "the relay doesn't offer to sign in with a password"
     :no_eight_bit | :no_utf8 | :wrong_state =>
       panic("the mail is ASCII, and the steps are in order")
   }
+}
+
+// With a login, the text of a reply makes no difference to how it's reported.
+pub proof fn reply_text_is_hidden(relay: Relay, code: Int, text: Str, other_text: Str) {
+  require relay.login is not none
+
+  claim relay.reply_text(code, text) == relay.reply_text(code, other_text)
+}
+
+// Nor does anything else that the relay has said, apart from its code and when it came.
+pub proof fn conversation_is_hidden(
+  relay: Relay,
+  failure: smtp.Failure,
+  a: smtp.Client,
+  b: smtp.Client,
+) {
+  require relay.login is not none, a.code == b.code, a.stage() == b.stage()
+  require failure is not :no_eight_bit | :no_utf8 | :wrong_state  // These panic.
+
+  claim relay.describe(a, failure) == relay.describe(b, failure)
 }

@@ -24,6 +24,7 @@ class Relay:
         self.tls = tls
         self.refused = set()  # recipients to refuse
         self.confirms = True  # whether it replies to a whole message, or hangs up
+        self.overrides = {}  # replies to give in place of the usual, by the start of a command
         self.logins = []
         self.mails = []  # (recipients, message)
         self.listener = socket.create_server(("127.0.0.1", 0))
@@ -55,10 +56,13 @@ class Relay:
         def reply(text):
             connection.sendall(text.encode() + b"\r\n")
 
-        reply("220 ready")
+        reply(self.overrides.get("greeting", "220 ready"))
         while line := lines.readline().decode().strip():
             verb = line.split()[0]
-            if verb == "EHLO":
+            starts = [start for start in self.overrides if line.startswith(start)]
+            if starts:
+                reply(self.overrides[starts[0]])
+            elif verb == "EHLO":
                 offer = "250-STARTTLS\r\n" if self.tls == "starttls" else ""
                 reply(f"250-relay\r\n{offer}250 AUTH PLAIN")
             elif verb == "STARTTLS":
@@ -81,6 +85,9 @@ class Relay:
                 message = b""
                 while (part := lines.readline()) not in (b".\r\n", b""):
                     message += part
+                if "message" in self.overrides:
+                    reply(self.overrides["message"])
+                    continue
                 self.mails.append((recipients, email.message_from_bytes(message)))
                 if not self.confirms:
                     break

@@ -1,0 +1,47 @@
+#!/usr/bin/env python3
+"""Has the relay repeat the password wherever it can, and checks that the output doesn't show it."""
+import base64
+import os
+
+from beacons import NOMINAL, SAFE, beacon, run, write_capture
+from fake_relay import PASSWORD, Relay, make_certificate
+
+make_certificate()
+write_capture("north.cap", [beacon(1, NOMINAL), beacon(2, SAFE)])
+relay = Relay("starttls")
+
+
+def output_after(stage, reply, **environment):
+    relay.overrides = {stage: reply}
+    result = run(
+        f"send north.cap --relay {relay.address} --user ops --from ops@example.com"
+        " --to ann@example.com --to bo@example.com",
+        RELAY_PASSWORD=PASSWORD,
+        **{"SSL_CERT_FILE": "relay.pem", **environment},
+    )
+    assert result.returncode == 1, result
+    os.remove("sent-mail.log")
+    return result.stdout + result.stderr
+
+
+# A relay may know the password before the sign-in, from the connection for an earlier mail.
+STAGES = ["greeting", "EHLO", "STARTTLS", "AUTH", "MAIL", "RCPT", "RCPT TO:<bo", "DATA", "message"]
+ECHOES = [PASSWORD, base64.b64encode(f"\0ops\0{PASSWORD}".encode()).decode()]
+
+# Whatever the reply's text is, the output is the same, so no spelling of the password can get out.
+for stage in STAGES:
+    for start in ["550 ", "450 ", "421 ", "nonsense "]:
+        plain = output_after(stage, f"{start}no")
+        assert PASSWORD not in plain
+        assert start == "nonsense " or start.strip() in plain, (stage, plain)
+        for echo in ECHOES:
+            assert output_after(stage, f"{start}{echo}") == plain, (stage, start, echo)
+
+# A relay whose certificate isn't trusted is never given the password.
+os.mkdir("other")
+os.chdir("other")
+make_certificate()
+os.chdir("..")
+relay.logins.clear()
+assert "can't secure the connection" in output_after("none", "", SSL_CERT_FILE="other/relay.pem")
+assert relay.logins == []
