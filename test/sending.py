@@ -71,3 +71,20 @@ relay.confirms = True
 assert send(relay, "--tls off").returncode == 0
 assert relay.inbox(ANN) == [ALERT, ALERT, DIGEST]
 assert [mail["Message-ID"] for _, mail in relay.mails[:2]] == ["<alert-1799280020-1@example.com>"] * 2
+
+# A mail that's refused at any stage isn't logged as sent. Refusing the letter leaves the run going,
+# and anything else ends it. Either way there's no digest, and a second run sends everything.
+SAID = "the relay said 451 not now"
+ENDED = f"beacon-mail: {SAID}\n"
+WENT_ON = (
+    f'beacon-mail: "{ALERT}" wasn\'t sent to {ANN}, {BO}: {SAID}\n'
+    f"beacon-mail: not all of the mail was sent to {ANN}, {BO}\n"
+)
+for stage in ["greeting", "EHLO", "STARTTLS", "MAIL", "RCPT", "DATA", "message"]:
+    relay = Relay("starttls")
+    relay.overrides = {stage: "451 not now"}
+    expect_failure(send(relay), WENT_ON if stage in ["RCPT", "DATA", "message"] else ENDED)
+    assert relay.mails == []
+    relay.overrides = {}
+    assert send(relay).returncode == 0
+    assert relay.inbox(ANN) == relay.inbox(BO) == [ALERT, DIGEST], (stage, relay.mails)
