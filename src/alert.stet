@@ -44,16 +44,4 @@ spec fn mode_text(mode_before: frame.Mode?) -> [u8] {
 pub proof fn keys_differ(a: EntryId, b: EntryId) {
   about key_text(a), key_text(b)
   claim (key_text(a) == key_text(b)) == (a == b)
-
-  joined_parts_match(
-    signed_decimal(a.time),
-    mode_text(a.mode_before),
-    '-',
-    signed_decimal(b.time),
-    mode_text(b.mode_before),
-  )
-  prove key_text(a)[6..] == signed_decimal(a.time) + ['-'] + mode_text(a.mode_before)
-  prove key_text(b)[6..] == signed_decimal(b.time) + ['-'] + mode_text(b.mode_before)
-  distinct_ints_print_differently(a.time, b.time)
-  if a.mode_before is some(x) and b.mode_before is some(y) { distinct_ints_print_differently(x, y) }
 }

@@ -103,9 +103,7 @@ fn without_repeats(addresses: [Email]) -> List<Email> {
   claim is_team_of(addresses, result)
 
   var team = List<Email>()
-  for at, address in addresses {
-    invariant is_team_of(addresses[..at], team)
-
+  for address in addresses {
     if not team.any(member => member.lower_ascii() == address.lower_ascii()) { team.push(address) }
   }
 

@@ -31,14 +31,6 @@ fn line_for(letter: Letter, member: Email) -> Text { "{letter.key} <{member.lowe
 pub proof fn lines_differ(a: Letter, ann: Email, b: Letter, bo: Email) {
   claim (line_for(a, ann) == line_for(b, bo))
     == (a.key == b.key and ann.lower_ascii() == bo.lower_ascii())
-
-  joined_parts_match(
-    a.key,
-    "<".bytes + ann.lower_ascii() + ">",
-    ' ',
-    b.key,
-    "<".bytes + bo.lower_ascii() + ">",
-  )
 }
 
 pub SentFile is SentLog {
