@@ -44,20 +44,43 @@ so see the open questions in NOTES.md.
 
 ## What's proved, and what's tested
 
-Proved for every input:
+Proved for every input, with where each proof stops:
 
-- Decoding a valid frame and encoding it again gives the same bytes, and every encoded frame decodes
-  to itself.
-- Every frame that's read from a capture stands in that file with a correct checksum. Finding all the
-  good frames, and the exact count of damaged ones, are only tested.
-- The merged timeline has each frame that any station heard, once, in order, and no others.
-- A pass's mail has exactly one alert for each entry into safe mode in that timeline, and no others.
-- The digest isn't sent to anyone until the relay has accepted every alert for them, or the sent log
-  says that it did before. Nobody is sent a mail that the log says they have, and only accepted mail
-  is logged. The SMTP conversation and the log's file are only tested.
+- **Frames.** Bytes are a valid frame exactly when they have the right size, marker and checksum.
+  Decoding one and encoding it again gives the same bytes, and every encoded frame decodes to itself.
+  Which field is where, and the names of the modes and flags, are only tested.
+- **Captures.** Reading a file gives every valid frame in it, in order, and no others. The count of
+  damaged frames is exactly the one that NOTES.md describes.
+- **The command.** `send` makes its mail from every capture named, and its team is each address
+  named, once. After a valid command line, it exits with 0 only if the relay has accepted all the mail
+  for all of them, or the sent log says that it did before. What `preview` prints is only tested.
+- **Alerts.** The merged timeline has each frame that any station heard, once, in order, and no
+  others. A pass's mail has exactly one alert for each entry into safe mode in that timeline, and no
+  others. An alert's wording is only tested.
+- **The digest.** It's made from all the captures, that timeline and the number of alerts. The
+  functions that work out a reading's range, the frames lost and the mode history are right. That
+  their figures reach the right lines of the digest, and its warnings, are only tested.
+- **Order.** The digest isn't sent to anyone until the relay has accepted every alert for them, or the
+  sent log says that it did before.
+- **Nothing is left out.** Unless the relay can't be used or the run is interrupted, it's offered each
+  alert for everyone who lacks it, and then the digest for everyone who has all the alerts.
+- **Nothing is repeated.** A run hands each mail to the relay at most once, and never for someone who
+  the log says has it. What the relay accepts is passed to the log before the next mail goes, and
+  nothing else is.
+- **The log tells mails apart.** Different entries have different keys, no alert has the digest's
+  key, and a line of the log stands for one key and one recipient. Writing the log's file and reading
+  it back are only tested, and so is the checksum that tells one pass's digest from another's.
+- **The password.** With a login, the words that describe a refusal don't depend on the text of the
+  relay's reply. That the program's whole output doesn't is tested, at each stage of the conversation.
+
+The proofs take the SMTP library's word for what the relay accepted. The conversation itself is only
+tested, against simulated relays and one on the loopback address with real TLS.
+
+Checked at run time: each sign-in first checks that the connection is encrypted.
 
 The compiler keeps the password's text inside src/login.stet, which only hands it to the SMTP
-sign-in. That it stays out of the output when a relay repeats it in refusing a login is tested.
+sign-in. The encoded command then passes through src/relay.stet on its way to the connection.
 
-Also only tested: the wording and figures of the mails, the command line, two runs at once, and runs
-that meet a crash, a full disk or a failing relay. The scripts in test/ need Python 3 and openssl.
+Also only tested: the command line's parsing, two runs at once, and runs that meet a crash, a power
+cut, a full disk or a failing relay. The mail for generated passes is compared with a plain model in
+src/pass_model.tests. The scripts in test/ need Python 3 and openssl.

@@ -36,6 +36,8 @@ pub fn read(station: Str, bytes: [u8]) -> Capture {
     invariant damaged_count == damaged_before(bytes, at)
     invariant counted_to <= at + 21
     invariant at <= counted_to <= (frames.size + damaged_count) * frame_size
+
+    // `counted_to` is the end of the last frame, valid or damaged, that has been counted.
     invariant if stray_run(bytes, at) > 0 {
       (counted_to - at + stray_run(bytes, at)) % 22 == 0
     } else {

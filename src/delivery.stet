@@ -100,6 +100,8 @@ pub fn deliver(mail: PassMail, team: [Email]) -> List<Email> {
     }
 
     invariant every member in alerted { alerted.count_of(member) <= team.count_of(member) }
+
+    // Only earlier alerts have been sent or looked up, so later calls can't change what's known.
     invariant every Mailer.send(sent, _) returned _ {
       any i in 0..at { sent == mail.alerts[i] }
     }
