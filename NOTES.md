@@ -35,8 +35,8 @@
 - A mode number with no name is valid, and is shown as "mode 9".
 - Bytes that aren't part of a valid frame count as failed frames, one for each 22 bytes of a stretch
   and one for any rest. A frame that's damaged at both stations counts twice.
-- Any 22 bytes with the right marker and checksum are a frame, even if they overlap another. So a frame
-  that lost its last byte is valid if the next frame happens to begin with that byte.
+- Any 22 bytes with the right marker and checksum are a frame, even if they overlap another. So a
+  frame that lost its last byte is valid if the next frame happens to begin with that byte.
 - A frame is lost if its counter is missing between two valid frames, so a frame that was only heard
   damaged is both failed and lost. Losses before the first frame, after the last or across a restart
   of the counter aren't counted.
@@ -44,7 +44,8 @@
 - If any capture can't be read, nothing is sent.
 - A recipient whose alert is refused gets the other alerts but not the digest, and everyone else's
   mail goes on. Any other trouble with the relay ends the run. Nothing is retried within a run.
-- With `--user`, a refusal is reported by its code alone, since the relay's text may repeat the password.
+- With `--user`, a refusal is reported by its code alone, since the relay's text may repeat the
+  password.
 - `send` prints each mail's subject before it contacts the relay.
 - Addresses that differ only in case are one recipient.
 - Runs that share a sent log take turns. If the log can't be opened, nothing is sent. If it then can't

@@ -68,13 +68,14 @@ Proved for every input, with where each proof stops:
   the log says has it. What the relay accepts is passed to the log before the next mail goes, and
   nothing else is.
 - **The log tells mails apart.** Different entries have different keys, no alert has the digest's
-  key, and a line of the log stands for one key and one recipient. Writing the log's file and reading
-  it back are only tested, and so is the checksum that tells one pass's digest from another's.
+  key, and a line of the log stands for one key and one recipient. Writing the log's file and looking
+  lines up in it are only tested, and so is the checksum that tells one pass's digest from another's.
 - **The password.** With a login, the words that describe a refusal don't depend on the text of the
   relay's reply. That the program's whole output doesn't is tested, at each stage of the conversation.
 
-The proofs take the SMTP library's word for what the relay accepted. The conversation itself is only
-tested, against simulated relays and one on the loopback address with real TLS.
+The proofs about sending stop at the SMTP conversation. That it carries the right mail, and tells
+whom the relay accepted it for, is only tested, against simulated relays and one on the loopback
+address with real TLS.
 
 Checked at run time: each sign-in first checks that the connection is encrypted.
 
