@@ -138,6 +138,13 @@ fn send(files: [cli.File], options: SendOptions) {
     }
   }
 
+  // Once the pass has been read, only the sent log can keep its mail from being delivered.
+  claim after read_pass(_) returned _ { open_sent_log called }
+  claim after open_sent_log(_, _) returned _ { delivery.deliver called }
+
+  // Any other way to print ends the program if its output is closed.
+  claim never uses Stdout except [io.write_stdout]
+
   credentials = read_login(options)
   mail = read_pass(files)
   team = without_repeats(options.to)
