@@ -46,7 +46,8 @@
   mail goes on. Any other trouble with the relay ends the run. Nothing is retried within a run.
 - With `--user`, a refusal is reported by its code alone, since the relay's text may repeat the
   password.
-- `send` prints each mail's subject before it contacts the relay.
+- `send` prints each mail's subject before it contacts the relay. If its output is lost, it
+  warns and carries on. It waits for a reader that has only paused.
 - Addresses that differ only in case are one recipient.
 - Runs that share a sent log take turns. If the log can't be opened, nothing is sent. If it then can't
   be written, the run warns and carries on.

@@ -130,6 +130,13 @@ fn open_sent_log(named: cli.File?, captures: [cli.File]) -> SentFile {
   sent_file.open(path)
 }
 
+// The mail matters more than what's printed about it, so output that's lost is only a warning.
+fn print_progress(lines: Str) {
+  io.write_stdout("{lines}\n") catch e {
+    io.print_error("beacon-mail: warning: output was lost: {e}")
+  }
+}
+
 fn send(files: [cli.File], options: SendOptions) {
   // It succeeds only if the whole team has all the mail.
   claim if succeeds {
@@ -138,7 +145,7 @@ fn send(files: [cli.File], options: SendOptions) {
     }
   }
 
-  // Once the pass has been read, only the sent log can keep its mail from being delivered.
+  // Once the pass has been read, only the sent log can keep its mail from reaching `deliver`.
   claim after read_pass(_) returned _ { open_sent_log called }
   claim after open_sent_log(_, _) returned _ { delivery.deliver called }
 
@@ -150,8 +157,7 @@ fn send(files: [cli.File], options: SendOptions) {
   team = without_repeats(options.to)
 
   // The operator learns of safe mode here even if the relay turns out to be down.
-  for alert in mail.alerts { Console.print(alert.subject) }
-  Console.print(mail.digest.subject)
+  print_progress((mail.alerts + [mail.digest]).map(letter => letter.subject).join("\n"))
 
   var log = open_sent_log(options.sent_log, files) catch io.Error(e) {
     fail Failure.not_started("can't open the sent log: {e}")
@@ -172,7 +178,7 @@ fn send(files: [cli.File], options: SendOptions) {
     }
   }
 
-  Console.print("Sent {log.new_letter_count.with_noun("mail", "mails")}. Nothing is left to send.")
+  print_progress("Sent {log.new_letter_count.with_noun("mail", "mails")}. Nothing is left to send.")
 }
 
 fn run(command: Command) {
