@@ -105,6 +105,14 @@ test "a bad address is refused before anything is sent" with scenarios {
   })
 }
 
+test "a sender that can't be used is a bad option, and not a reason to run again" with scenarios {
+  with_pass(() => {
+    run = run_command(send_command().replace("ops@example.com", "ops@ground_station.example"))
+    expect run.exit_code == 2
+    expect run.stderr.starts_with("beacon-mail: --from: ")
+  })
+}
+
 test "a login needs a password and encryption" with scenarios {
   with_pass(() => {
     expect run_command(send_command("--user ops")) == CommandResult {
