@@ -1,4 +1,5 @@
 // These tests run the real main on a simulated machine.
+import shlex
 import tasks
 import server/scenarios {
   Checkpoint, CommandResult, checkpoint, mail_relay_address, run_command, set_certificate_problem,
@@ -110,6 +111,18 @@ test "a sender that can't be used is a bad option, and not a reason to run again
     run = run_command(send_command().replace("ops@example.com", "ops@ground_station.example"))
     expect run.exit_code == 2
     expect run.stderr.starts_with("beacon-mail: --from: ")
+  })
+}
+
+test "with a working relay, any address is either refused at once or gets all the mail through"
+    with scenarios {
+  mark = Char(u8(each(32..127)))
+  address = each("x{mark}y@example.com", "ops@x{mark}y.example", "ops@[1{mark}2]")
+  replaced = each("ops@example.com", "ann@example.com")
+  with_pass(() => {
+    (command, since) = (send_command().replace(replaced, shlex.join([address])), checkpoint())
+    run = run_command(command)
+    expect (run.exit_code, since.outgoing_calls("MAIL").size) is (0, 3) | (2, 0)
   })
 }
 
