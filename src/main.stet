@@ -9,7 +9,7 @@ import ./delivery { Email, Mailer, SentLog }
 import ./letter { Letter }
 import ./login { Login }
 import ./pass { PassMail }
-import ./relay { Encryption, Relay }
+import ./relay { Encryption, Relay, Sender }
 import ./sent_file { SentFile }
 
 // Decodes a pass's beacon frames, and mails the team its safe-mode alerts and then its digest.
@@ -23,7 +23,7 @@ data SendOptions {
   relay: settings.Peer,         // the SMTP relay
   tls: Encryption = :starttls,  // how to encrypt; port 465 needs implicit
   user: Text?,                  // sign in as NAME, with the password in RELAY_PASSWORD
-  from: Email,                  // the sender
+  from: Sender,                 // the sender
   to: Team,                     // a recipient
   sent_log: cli.File?,          // the record of what's been sent (default: sent-mail.log)
 }

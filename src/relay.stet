@@ -17,7 +17,15 @@ const final_reply_timeout = 10m
 
 pub type Encryption = starttls | implicit | off
 
-pub data Relay { address: settings.Peer, encryption: Encryption, login: Login?, sender: Email }
+// The relay is greeted with the sender's domain, which has stricter rules there than in an address.
+pub type Sender = Email where has_host_name(it), "its domain isn't a host name"
+
+fn has_host_name(sender: Str) -> Bool {
+  address = smtp.Address.parse(sender) else return false
+  smtp.Client.new(domain_of(sender), address, [address], smtp.Options {}) is not none
+}
+
+pub data Relay { address: settings.Peer, encryption: Encryption, login: Login?, sender: Sender }
 
 pub Relay is Mailer {
   fn send(self, letter: Letter, to: [Email]) -> Mailer.send {
@@ -88,6 +96,10 @@ fn address_of(email: Email) -> smtp.Address {
   smtp.Address.parse(email) else panic("an Email is a valid address")
 }
 
+fn domain_of(address: Str) -> Str {
+  address.cut_last('@').1 else panic("an address has a domain")
+}
+
 fn mailbox_of(email: Email) -> smtp.Mailbox {
   smtp.Mailbox { name: "", address: address_of(email) }
 }
@@ -121,13 +133,12 @@ fn Relay.open_session(self, to: [Email]) -> Session {
     sign_in: if @login is none { :never } else { :password },
   }
 
-  domain = @sender.cut_last('@').1 else panic("an Email has a domain")
   client = smtp.Client.new(
-    domain,
+    domain_of(@sender),
     address_of(@sender),
     to.map(member => address_of(member)),
     options,
-  ) else fail RelayError { reason: "the sender's domain isn't a host name" }
+  ) else panic("a Sender's domain is a host name, and a letter has a recipient")
   connection = net.connect(@address.host, @address.port) catch e {
     fail RelayError { reason: "can't reach the relay: {e}" }
   }
