@@ -149,6 +149,17 @@ test "a run that's repeated sends nothing more" with scenarios {
   })
 }
 
+test "a pass with no valid frame gets one digest, however often it's run" with scenarios {
+  with_pass(() => {
+    for name in ["north", "south"] { write_file(name, "nothing but noise") }
+    (command, since) = (send_command(), checkpoint())
+    expect run_command(command).exit_code == 0
+    scenarios.wait(1m)
+    expect run_command(command).exit_code == 0
+    expect inbox(since, "ann") == ["Pass digest: no valid frames"]
+  })
+}
+
 test "two runs at once send each mail once" with scenarios {
   with_pass(() => {
     (command, since) = (send_command(), checkpoint())
