@@ -5,6 +5,7 @@ import server/scenarios {
   Checkpoint, CommandResult, checkpoint, mail_relay_address, run_command, set_certificate_problem,
   read_file, set_disk_fault, set_peer, write_file,
 }
+import ./frame
 import ./samples { beacon, file_of, nominal, safe }
 
 // Both stations hear the first entry into safe mode, and only south hears the second.
@@ -157,6 +158,40 @@ test "a pass with no valid frame gets one digest, however often it's run" with s
     scenarios.wait(1m)
     expect run_command(command).exit_code == 0
     expect inbox(since, "ann") == ["Pass digest: no valid frames"]
+  })
+}
+
+data FileContents { frames: FewFrames, noise: List<u8> }
+type FewFrames = List<frame.Frame> where it.size <= 3
+
+test "whatever the captures hold, a later run sends nothing more" (
+  north: FileContents,
+  south: FileContents,
+) with scenarios {
+  with_pass(() => {
+    write_file("north", file_of(north.frames) + north.noise)
+    write_file("south", south.noise + file_of(south.frames))
+    (command, since) = (send_command(), checkpoint())
+    expect run_command(command).exit_code == 0
+    expect inbox(since, "ann").count(subject => subject.starts_with("Pass digest")) == 1
+
+    scenarios.wait(1m)
+    later = checkpoint()
+    expect run_command(command.replace("north south", "south ./north")).exit_code == 0
+    expect inbox(later, "ann") == []
+  })
+}
+
+test "the next pass gets a digest, even if it too has no valid frame" with scenarios {
+  with_pass(() => {
+    (command, since) = (send_command(), checkpoint())
+    for name in ["north", "south"] { write_file(name, "") }
+    expect run_command(command).exit_code == 0
+
+    scenarios.wait(90m)
+    write_file(each("north", "south"), each("", "noise"))
+    expect run_command(command).exit_code == 0
+    expect inbox(since, "ann").size == 2
   })
 }
 
