@@ -40,7 +40,8 @@
 - A frame is lost if its counter is missing between two valid frames, so a frame that was only heard
   damaged is both failed and lost. Losses before the first frame, after the last or across a restart
   of the counter aren't counted.
-- A pass with no valid frame gets a digest, on every run.
+- A pass with no valid frame gets one digest too. It's known by its files' contents and the time that
+  the last was written, so a fresh copy of them, or a pipe, counts as another pass.
 - If any capture can't be read, nothing is sent.
 - A recipient whose alert is refused gets the other alerts but not the digest, and everyone else's
   mail goes on. Any other trouble with the relay ends the run. Nothing is retried within a run.

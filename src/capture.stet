@@ -1,10 +1,12 @@
 // Reads a ground station's capture file, which holds frames back to back.
+import crc
 import ./frame { Frame, frame_size }
 
 pub data Capture {
   station: Text,
   frames: List<Frame>,  // the valid ones, in the order that they were received
   damaged_count: Int,
+  fingerprint: u64 = 0,  // a checksum of the whole file
 }
 
 // A frame is looked for wherever one could begin, even inside another, so that one that was cut
@@ -66,7 +68,7 @@ pub fn read(station: Str, bytes: [u8]) -> Capture {
     }
   }
 
-  Capture { station, frames, damaged_count }
+  Capture { station, frames, damaged_count, fingerprint: crc.crc64(0, bytes) }
 }
 
 fn frame_at(bytes: [u8], at: Int) -> Frame? { frame.decode(try bytes.slice(at, at + frame_size)) }

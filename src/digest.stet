@@ -9,13 +9,13 @@ import ./summary
 type Volts = Decimal(3)
 type Celsius = Decimal(1)
 
-// `frames` is the captures' merged timeline.
-pub fn write(captures: [Capture], frames: [Frame], entry_count: Int, now: Moment) -> Letter {
+// `frames` is the captures' merged timeline, and `written` is when the last of them was written.
+pub fn write(captures: [Capture], frames: [Frame], entry_count: Int, written: Moment) -> Letter {
   claim result.key.starts_with("digest-")
 
   if frames.is_empty() {
     return Letter {
-      key: "digest-empty-{now.ms()}",  // Only the time of the run tells such passes apart.
+      key: key_of_files(captures, written),
       subject: "Pass digest: no valid frames",
       body: "No valid frame was received.\n\n{stations_section(captures)}",
     }
@@ -42,6 +42,14 @@ fn key_of(frames: [Frame]) -> Text {
   var fingerprint: u64 = 0
   for heard in frames { fingerprint = crc.crc64(fingerprint, frame.encode(heard)) }
   "digest-{frames[0].time}-{fingerprint.hex(16)}"
+}
+
+// With no frames, it's known by its files. Two passes can leave the same bytes, such as none at
+// all, so the key has their time too.
+fn key_of_files(captures: [Capture], written: Moment) -> Text {
+  var fingerprint: u64 = 0
+  for capture in captures { fingerprint = fingerprint +% capture.fingerprint }
+  "digest-empty-{written.ms()}-{fingerprint.hex(16)}"
 }
 
 fn readings_section(frames: [Frame]) -> Text {

@@ -1,9 +1,9 @@
 import ./samples { beacon, heard, nominal, payload, safe }
 import ./timeline
 
-fn digest_of(captures: [Capture], now: Moment = Moment.epoch()) -> Letter {
+fn digest_of(captures: [Capture], written: Moment = Moment.epoch()) -> Letter {
   frames = timeline.merge(captures)
-  write(captures, frames, timeline.safe_entries(frames).size, now)
+  write(captures, frames, timeline.safe_entries(frames).size, written)
 }
 
 test "a digest has each reading's range, the frames lost and the mode history" {
@@ -43,6 +43,11 @@ test "each pass with no valid frame gets a digest of its own" {
   expect digest_of(captures).subject == "Pass digest: no valid frames"
   expect digest_of(captures).body.contains("north  0 valid, 4 failed checksum")
   expect digest_of(captures).key != digest_of(captures, Moment.epoch() + 90m).key
+}
+
+test "passes with no valid frame differ by their noise, even if their files have the same time" {
+  (hum, hiss) = (capture.read("north", "hum"), capture.read("north", "sss"))
+  expect digest_of([hum]).key != digest_of([hiss]).key
 }
 
 test "a digest's key depends only on the frames" {

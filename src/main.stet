@@ -82,13 +82,21 @@ fn read_pass(files: [cli.File]) -> PassMail {
     captures.push(found)
   }
 
-  pass.mail_for(captures, Clock.now())
+  written = files.map(file => time_written(file)).max() else panic("a pass has a file")
+  pass.mail_for(captures, written)
 }
 
 fn read_capture(file: cli.File) -> Capture {
   claim if succeeds { is_capture_of(file, result) }
 
   capture.read(printf.replace_control_chars(file.text()), io.read(file.path()))
+}
+
+// Anything without a time of its own, such as /dev/null, counts as new, since a second copy of a
+// digest does less harm than none.
+fn time_written(file: cli.File) -> Moment {
+  stat = io.stat(file.path()) catch _ { none }
+  if stat is some(found) and found.kind is :file { found.modified.moment() } else { Clock.now() }
 }
 
 fn print_letter(letter: Letter) { Console.print("Subject: {letter.subject}\n\n{letter.body}") }

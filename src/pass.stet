@@ -7,12 +7,14 @@ import ./timeline
 
 pub data PassMail { alerts: List<Letter>, digest: Letter }
 
-pub fn mail_for(captures: [Capture], now: Moment) -> PassMail {
+// `written` is when the last of the captures was written.
+pub fn mail_for(captures: [Capture], written: Moment) -> PassMail {
   claim result.alerts
     == timeline.safe_entries(timeline.merge(captures)).map(entry => alert.write(entry))
 
   // The digest is of every capture and their whole timeline, and counts the alerts that go with it.
-  claim result.digest == digest.write(captures, timeline.merge(captures), result.alerts.size, now)
+  claim result.digest
+    == digest.write(captures, timeline.merge(captures), result.alerts.size, written)
   claim has_distinct_keys(result)
 
   // No station hears safe mode without there being an alert.
@@ -26,7 +28,7 @@ pub fn mail_for(captures: [Capture], now: Moment) -> PassMail {
   entries = timeline.safe_entries(frames)
   PassMail {
     alerts: entries.map(entry => alert.write(entry)),
-    digest: digest.write(captures, frames, entries.size, now),
+    digest: digest.write(captures, frames, entries.size, written),
   }
 }
 

@@ -46,6 +46,17 @@ relay = Relay("off")
 expect_failure(send(relay, "--user ops"), "beacon-mail: the relay doesn't offer STARTTLS\n")
 assert (relay.logins, relay.mails) == ([], [])
 
+# A silent pass is known by its files. A device has no time of its own, so it's always a new pass.
+write_capture("silent.cap", [])
+for capture, digest_count in [("silent.cap", 1), ("/dev/null", 2)]:
+    relay = Relay("off")
+    for _ in range(2):
+        result = run(
+            f"send {capture} --relay {relay.address} --tls off --from ops@example.com --to {ANN}"
+        )
+        assert result.returncode == 0, result
+    assert relay.inbox(ANN) == ["Pass digest: no valid frames"] * digest_count, capture
+
 # One refused recipient doesn't hold up the other, and a second run sends just what's missing.
 relay = Relay("starttls")
 relay.refused = {BO}
