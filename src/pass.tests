@@ -1,5 +1,5 @@
 import ./frame { Frame }
-import ./samples { beacon, file_of, nominal, safe }
+import ./samples { beacon, file_of, heard, nominal, safe }
 
 test "nothing in a frame whose checksum fails is used" {
   alarming = Frame { ..beacon(2, safe), battery_millivolts: 1, temperature_tenths: 999 }
@@ -21,4 +21,20 @@ test "any frames give the same alerts from two stations as from one" (frames: Li
   north = capture.read("north", file_of(frames))
   south = capture.read("south", file_of(frames.reversed()))
   expect mail_for([north, south], Moment.epoch()).alerts == mail_for([north], Moment.epoch()).alerts
+}
+
+const alerts_warning = "safe-mode alerts may be missing or wrong"
+
+test "the digest casts doubt on the alerts if the clock was reset" {
+  after_reset = Frame { ..beacon(0, safe), time: 0 }
+  mail =
+    mail_for([heard("north", [beacon(8, safe), beacon(9, nominal), after_reset])], Moment.epoch())
+  expect mail.digest.body.contains(alerts_warning)
+}
+
+test "the digest casts doubt on the alerts if the counter restarted within one second" {
+  restarted = Frame { ..beacon(9, safe), counter: 0 }
+  next = Frame { ..beacon(10, safe), counter: 1 }
+  frames = [beacon(8, nominal), beacon(9, nominal), restarted, next]
+  expect mail_for([heard("north", frames)], Moment.epoch()).digest.body.contains(alerts_warning)
 }
