@@ -38,3 +38,27 @@ test "the digest casts doubt on the alerts if the counter restarted within one s
   frames = [beacon(8, nominal), beacon(9, nominal), restarted, next]
   expect mail_for([heard("north", frames)], Moment.epoch()).digest.body.contains(alerts_warning)
 }
+
+// A narrow range makes for many ties, resets and restarts.
+type Small = u32 where it < 3
+
+data Sent { time: Small, counter: Small, is_safe: Bool }
+
+test "whatever the clock and the counter do, the alerts are right or the digest doubts them" (
+  sent: List<Sent>,
+) {
+  var frames = List<Frame>(), expected = List<Text>(), mode_before = "unknown"
+  for next in sent {
+    mode = if next.is_safe { safe } else { nominal }
+    frames.push(Frame { ..beacon(0, mode), time: next.time, counter: next.counter })
+    if next.is_safe and mode_before != "4" {
+      expected.push_unique("alert-{next.time}-{mode_before}")
+    }
+
+    mode_before = "{mode}"
+  }
+
+  mail = mail_for([heard("north", frames)], Moment.epoch())
+  expect mail.alerts.map(alert => alert.key) == expected
+    or mail.digest.body.contains(alerts_warning)
+}
