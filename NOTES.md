@@ -10,7 +10,10 @@
    says that the mode before is unknown. So a spacecraft that stays in safe mode causes one such alert
    for each pass.
 3. **Can the spacecraft's clock go back?** It's assumed to keep running through a restart, since the
-   stations' frames are merged by it. If time goes backward in a capture, the digest warns of it.
+   stations' frames are merged by it. **If it can be reset, alerts can be lost.** Two entries in a
+   pass can give one alert, and an entry with the same time and mode before as an earlier pass's gives
+   none. A counter that restarts within one second can give an extra alert. The digest warns if any
+   one capture is out of order, and can't tell otherwise. The cure is a boot count in the frame.
 4. **What if it can't be known whether an alert went out?** If the relay never confirms a mail, or the
    run dies before logging it, the next run sends it again with the same Message-ID. That can break
    "exactly one", but a second copy does less harm than a lost alert.

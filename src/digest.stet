@@ -85,13 +85,25 @@ fn stations_section(captures: [Capture]) -> Text {
     "{capture.frames.size} valid, {capture.damaged_count} failed checksum",
   ]))
   for capture in captures {
-    if not capture.frames.map(heard => heard.time).is_sorted() {
-      text.add("  Warning: time goes backward in {capture.station}. If the spacecraft's clock was ")
-      text.add("reset, the mode history and the count of lost frames are wrong.\n")
+    if disorder_in(capture.frames) is some(disorder) {
+      text.add("  Warning: {disorder} in {capture.station}. Unless the file is just out of order, ")
+      text.add("the safe-mode alerts may be missing or wrong, and so may the last mode, the mode ")
+      text.add("history and the count of lost frames.\n")
     }
   }
 
   text
+}
+
+// Says why the timeline has these frames in another order than the station heard them, if it does.
+fn disorder_in(frames: [Frame]) -> Text? {
+  if frames.is_sorted() { return none }
+
+  if frames.map(heard => heard.time).is_sorted() {
+    "the counter restarts within one second"
+  } else {
+    "time goes backward"
+  }
 }
 
 fn modes_section(frames: [Frame]) -> Text {

@@ -64,6 +64,9 @@ test "a digest warns when the counter restarts or the clock goes back" {
 
   reset = digest_of([heard("north", [beacon(8, nominal), beacon(0, safe)])])
   expect reset.body.contains("Warning: time goes backward in north.")
+
+  quick = digest_of([heard("north", [beacon(8, nominal), Frame { ..beacon(8, safe), counter: 0 }])])
+  expect quick.body.contains("Warning: the counter restarts within one second in north.")
 }
 
 test "a digest warns of each capture in which time goes backward, and of no other" {
