@@ -6,6 +6,7 @@ limits src/main.stet
   may edit $--sent-log, sent-mail.log
   may connect to $--relay
   only src/login may use settings.Secret.expose
+  only src/relay may use src/login.Login.sign_in
   only src/relay may use network
   only src/delivery may use src/delivery.Mailer.send
   nobody may use smtp.allow_sign_in_without_tls

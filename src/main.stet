@@ -201,7 +201,9 @@ fn report(exit_code: u8, message: Str) -> u8 {
 }
 
 fn main() -> u8 {
-  // Once a `send` command has been read, the exit code is 0 only if sending succeeded.
+  // It always reads the command line, and for a `send` the exit code is 0 only if sending
+  // succeeded.
+  claim cli.read<Command>(_, _, _, _, _) called
   claim if result == 0 {
     after cli.read<Command>(_, _, _, _, _) returned :send(_, _) { send returned _ }
   }

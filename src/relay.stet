@@ -42,13 +42,15 @@ fn Relay.hand_over(self, letter: Letter, to: [Email]) -> List<Email> {
   // It prints only refusals, with the reasons that this Relay words.
   claim never uses Log except [report_refusal]
   claim never uses Stdout
-  claim before report_refusal(_, _, reason) {
-    (any Relay.describe(relay, _, _) returned text {
-      text == reason and (relay.login is none) == (@login is none)
-    })
-      or any Relay.reply_text(relay, _, _) returned text {
-        text == reason and (relay.login is none) == (@login is none)
-      }
+  claim before report_refusal(_, _, reason) { is_worded_by(self, reason) }
+
+  // So it is with a refusal that ends the run.
+  claim before Session.error(_, reason) {
+    Session.run never returned _ or is_worded_by(self, reason)
+  }
+
+  claim if fails RelayError(error) {
+    after Session.run(_, _, _) returned _ { Session.error returned error }
   }
 
   // A recipient only counts if the conversation ended with the message accepted.
@@ -77,6 +79,15 @@ fn Relay.hand_over(self, letter: Letter, to: [Email]) -> List<Email> {
   }
 
   accepted
+}
+
+spec fn is_worded_by(mailer: Relay, reason: Str) -> Bool {
+  (any Relay.describe(relay, _, _) returned text {
+    text == reason and (relay.login is none) == (mailer.login is none)
+  })
+    or any Relay.reply_text(relay, _, _) returned text {
+      text == reason and (relay.login is none) == (mailer.login is none)
+    }
 }
 
 fn report_refusal(letter: Letter, recipients: Str, reason: Str) {

@@ -14,6 +14,12 @@ pub fn merge(captures: [Capture]) -> List<Frame> {
 
   claim every i in 1..result.size { result[i - 1] < result[i] }
 
+  // That order is by time and then by counter, however Frame's fields are arranged.
+  claim every i in 1..result.size {
+    result[i - 1].time < result[i].time
+      or (result[i - 1].time == result[i].time and result[i - 1].counter <= result[i].counter)
+  }
+
   var frames = captures.flat_map(capture => capture.frames)
   frames.sort()
   frames.dedup()
