@@ -22,6 +22,7 @@ def make_certificate():
 class Relay:
     def __init__(self, tls):
         self.tls = tls
+        self.extensions = "250 AUTH PLAIN"  # how its reply to EHLO ends
         self.refused = set()  # recipients to refuse
         self.confirms = True  # whether it replies to a whole message, or hangs up
         self.overrides = {}  # replies to give in place of the usual, by the start of a command
@@ -56,6 +57,10 @@ class Relay:
         def reply(text):
             connection.sendall(text.encode() + b"\r\n")
 
+        def ask(prompt):
+            reply(f"334 {base64.b64encode(prompt).decode()}")
+            return base64.b64decode(lines.readline()).decode()
+
         reply(self.overrides.get("greeting", "220 ready"))
         while line := lines.readline().decode().strip():
             verb = line.split()[0]
@@ -64,13 +69,16 @@ class Relay:
                 reply(self.overrides[starts[0]])
             elif verb == "EHLO":
                 offer = "250-STARTTLS\r\n" if self.tls == "starttls" else ""
-                reply(f"250-relay\r\n{offer}250 AUTH PLAIN")
+                reply(f"250-relay\r\n{offer}{self.extensions}")
             elif verb == "STARTTLS":
                 reply("220 go ahead")
                 connection = self.secure(connection)
                 lines = connection.makefile("rb")
             elif verb == "AUTH":
-                _, user, password = base64.b64decode(line.split()[2]).decode().split("\0")
+                if line == "AUTH LOGIN":
+                    user, password = ask(b"Username:"), ask(b"Password:")
+                else:
+                    _, user, password = base64.b64decode(line.split()[2]).decode().split("\0")
                 self.logins.append((user, password))
                 reply("235 welcome" if password == PASSWORD else f"535 {password} is wrong: {line}")
             elif verb == "RCPT":
@@ -80,6 +88,8 @@ class Relay:
                 else:
                     recipients.append(recipient)
                     reply("250 ok")
+            elif verb == "DATA" and not recipients:
+                reply("554 no valid recipients")
             elif verb == "DATA":
                 reply("354 go ahead")
                 message = b""

@@ -70,6 +70,16 @@ relay.refused = set()
 assert send(relay).returncode == 0
 assert relay.inbox(ANN) == relay.inbox(BO) == [ALERT, DIGEST]
 
+# So it is with a relay that pipelines commands, and asks for the name and the password in turn.
+relay = Relay("starttls")
+relay.extensions = "250-PIPELINING\r\n250 AUTH LOGIN"
+for refused, served in [({ANN, BO}, []), ({ANN}, [BO]), (set(), [ANN, BO])]:
+    relay.refused = refused
+    assert send(relay, "--user ops").returncode == (1 if refused else 0)
+    for member in [ANN, BO]:
+        assert relay.inbox(member) == ([ALERT, DIGEST] if member in served else []), relay.mails
+assert set(relay.logins) == {("ops", PASSWORD)}
+
 # An alert that the relay doesn't confirm holds back the digest, and is sent again as the same mail.
 relay = Relay("off")
 relay.confirms = False
