@@ -153,7 +153,9 @@ fn send(files: [cli.File], options: SendOptions) {
     }
   }
 
-  // Once the pass has been read, only the sent log can keep its mail from reaching `deliver`.
+  // Only the login, a capture file or the sent log can keep the mail from reaching `deliver`.
+  claim read_login called
+  claim after read_login(_) returned _ { read_pass called }
   claim after read_pass(_) returned _ { open_sent_log called }
   claim after open_sent_log(_, _) returned _ { delivery.deliver called }
 
