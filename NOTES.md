@@ -17,6 +17,12 @@
 4. **What if it can't be known whether an alert went out?** If the relay never confirms a mail, or the
    run dies before logging it, the next run sends it again with the same Message-ID. That can break
    "exactly one", but a second copy does less harm than a lost alert.
+5. **May a pass be sent before both captures are in?** One capture is accepted, since a station may be
+   down. But a later run with both can then send alerts after the first digest, and a second alert for
+   one entry, if the other station heard it sooner. The alternative is to insist on two files.
+6. **Should a bad sent log hold up the alerts?** If it can't be opened, as on a full disk before the
+   first run, nothing is sent. The alternative is to send, and risk second copies. And any file that
+   isn't one of the run's captures is taken as a log, and added to.
 
 ## Rules that must always hold
 
@@ -52,6 +58,7 @@
   password.
 - `send` prints each mail's subject before it contacts the relay. If its output is lost, it
   warns and carries on. It waits for a reader that has only paused.
+- The sender's domain has to be a host name, so it can't have an underscore.
 - Addresses that differ only in case are one recipient.
 - Runs that share a sent log take turns. If the log can't be opened, nothing is sent. If it then can't
   be written, the run warns and carries on.

@@ -23,7 +23,7 @@ To send it, put the relay's password in the environment variable `RELAY_PASSWORD
 - `--sent-log` names the record of what's been sent, which is sent-mail.log in the current folder by
   default. With the same log, a second run sends only what's missing.
 
-The exit code is 0 if everyone has been sent everything, 1 if some mail is still to send (so run it
+`send` exits with 0 if everyone has been sent everything, 1 if some mail is still to send (so run it
 again), and 2 if a bad option or file stopped it before it sent anything.
 
 ## Capture files
@@ -53,10 +53,13 @@ Proved for every input, with where each proof stops:
   damaged frames is exactly the one that NOTES.md describes.
 - **The command.** `send` makes its mail from every capture named, and its team is each address
   named, once. After a valid command line, it exits with 0 only if the relay has accepted all the mail
-  for all of them, or the sent log says that it did before. What `preview` prints is only tested.
-- **Alerts.** The merged timeline has each frame that any station heard, once, in order, and no
-  others. A pass's mail has exactly one alert for each entry into safe mode in that timeline, and no
-  others. An alert's wording is only tested.
+  for all of them, or the sent log says that it did before. It goes on to deliver the mail unless
+  reading the login, reading the captures or opening the sent log fails, so output that's lost can't
+  stop it. When those three fail, and what `preview` prints, are only tested.
+- **Alerts.** The merged timeline has each frame that any station heard, once, in order of time and
+  then counter, and no others. A pass's mail has exactly one alert for each entry into safe mode in
+  that timeline, and no others. Those are the real entries only if the spacecraft's clock never goes
+  back (question 3 in NOTES.md). An alert's wording, and the alerts' order, are only tested.
 - **The digest.** It's made from all the captures, that timeline and the number of alerts. The
   functions that work out a reading's range, the frames lost and the mode history are right. That
   their figures reach the right lines of the digest, and its warnings, are only tested.
@@ -69,7 +72,7 @@ Proved for every input, with where each proof stops:
   nothing else is.
 - **The log tells mails apart.** Different entries have different keys, no alert has the digest's
   key, and a line of the log stands for one key and one recipient. Writing the log's file and looking
-  lines up in it are only tested, and so is the checksum that tells one pass's digest from another's.
+  lines up in it are only tested, and so is the key that tells one pass's digest from another's.
 - **The password.** With a login, the words that describe a refusal don't depend on the text of the
   relay's reply. That the program's whole output doesn't is tested, at each stage of the conversation.
 
