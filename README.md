@@ -55,7 +55,7 @@ Proved for every input, with where each proof stops:
   named, once. After a valid command line, it exits with 0 only if the relay has accepted all the mail
   for all of them, or the sent log says that it did before. It goes on to deliver the mail unless
   reading the login, reading the captures or opening the sent log fails, so output that's lost can't
-  stop it. When those three fail, and what `preview` prints, are only tested.
+  stop it. That those three succeed on good input is only tested, and so is what `preview` prints.
 - **Alerts.** The merged timeline has each frame that any station heard, once, in order of time and
   then counter, and no others. A pass's mail has exactly one alert for each entry into safe mode in
   that timeline, and no others. Those are the real entries only if the spacecraft's clock never goes
