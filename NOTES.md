@@ -2,27 +2,7 @@
 
 ## Open questions about the spec
 
-1. **What is the real frame layout?** SPEC.md names the fields, but not their sizes, their units, the
-   mode numbers, the flags or the checksum. They are made up here, and all live in src/frame.stet.
-   Check them against the flight software before trusting a digest.
-2. **Is a pass that begins in safe mode an entry?** No mode was heard before it, but the spacecraft is
-   out of contact for most of an orbit, so most real entries look like this. It gets an alert, which
-   says that the mode before is unknown. So a spacecraft that stays in safe mode causes one such alert
-   for each pass.
-3. **Can the spacecraft's clock go back?** It's assumed to keep running through a restart, since the
-   stations' frames are merged by it. **If it can be reset, alerts can be lost.** Two entries in a
-   pass can give one alert, and an entry with the same time and mode before as an earlier pass's gives
-   none. A counter that restarts within one second can give an extra alert. The digest warns if any
-   one capture is out of order, and can't tell otherwise. The cure is a boot count in the frame.
-4. **What if it can't be known whether an alert went out?** If the relay never confirms a mail, or the
-   run dies before logging it, the next run sends it again with the same Message-ID. That can break
-   "exactly one", but a second copy does less harm than a lost alert.
-5. **May a pass be sent before both captures are in?** One capture is accepted, since a station may be
-   down. But a later run with both can then send alerts after the first digest, and a second alert for
-   one entry, if the other station heard it sooner. The alternative is to insist on two files.
-6. **Should a bad sent log hold up the alerts?** If it can't be opened, as on a full disk before the
-   first run, nothing is sent. The alternative is to send, and risk second copies. And any file that
-   isn't one of the run's captures is taken as a log, and added to.
+None.
 
 ## Rules that must always hold
 
@@ -37,10 +17,13 @@
 
 - An entry's time and flags are those of the first frame that any station heard in safe mode. Its
   mode before is that of the last frame heard before it.
+- A pass that begins in safe mode gets an alert, which says that the mode before is unknown. So a
+  spacecraft that stays in safe mode causes one such alert for each pass.
 - A run should be given all of a pass's captures, and only that pass's. One capture is accepted. If a
   later run adds frames, it sends a new digest, and a new alert if they change an entry's time or the
   mode before it.
 - Frames are ordered by spacecraft time, and then by counter. Only identical frames are merged.
+- The frame layout in README.md is the team's format.
 - A mode number with no name is valid, and is shown as "mode 9".
 - Bytes that aren't part of a valid frame count as failed frames, one for each 22 bytes of a stretch
   and one for any rest. A frame that's damaged at both stations counts twice.
@@ -54,6 +37,8 @@
 - If any capture can't be read, nothing is sent.
 - A recipient whose alert is refused gets the other alerts but not the digest, and everyone else's
   mail goes on. Any other trouble with the relay ends the run. Nothing is retried within a run.
+- If the relay never confirms a mail, or the run dies before logging it, the next run sends it again
+  with the same Message-ID.
 - With `--user`, a refusal is reported by its code alone, since the relay's text may repeat the
   password.
 - `send` prints each mail's subject before it contacts the relay. If its output is lost, it

@@ -28,8 +28,7 @@ again), and 2 if a bad option or file stopped it before it sent anything.
 
 ## Capture files
 
-A capture file holds 22-byte frames back to back. Numbers are big-endian. **This layout is assumed,**
-so see the open questions in NOTES.md.
+A capture file holds 22-byte frames back to back. Numbers are big-endian.
 
 | Offset | Size | Field |
 |-|-|-|
@@ -59,7 +58,7 @@ Proved for every input, with where each proof stops:
 - **Alerts.** The merged timeline has each frame that any station heard, once, in order of time and
   then counter, and no others. A pass's mail has exactly one alert for each entry into safe mode in
   that timeline, and no others. Those are the real entries only if the spacecraft's clock never goes
-  back (question 3 in NOTES.md). An alert's wording, and the alerts' order, are only tested.
+  back. An alert's wording, and the alerts' order, are only tested.
 - **The digest.** It's made from all the captures, that timeline and the number of alerts. The
   functions that work out a reading's range, the frames lost and the mode history are right. That
   their figures reach the right lines of the digest, and its warnings, are only tested.
