@@ -1,5 +1,5 @@
 import ./frame { Frame }
-import ./samples { beacon, file_of, heard, nominal, safe }
+import ./samples { beacon, beacon_at, boot, file_of, heard, nominal, payload, safe, start_time }
 
 test "nothing in a frame whose checksum fails is used" {
   alarming = Frame { ..beacon(2, safe), battery_millivolts: 1, temperature_tenths: 999 }
@@ -61,4 +61,128 @@ test "whatever the clock and the counter do, the alerts are right or the digest 
   mail = mail_for([heard("north", frames)], Moment.epoch())
   expect mail.alerts.map(alert => alert.key) == expected
     or mail.digest.body.contains(alerts_warning)
+}
+
+fn mail_of(captures: [Capture]) -> PassMail { mail_for(captures, Moment.epoch()) }
+
+fn subjects_of(mail: PassMail) -> List<Text> {
+  (mail.alerts + [mail.digest]).map(letter => letter.subject)
+}
+
+// Each of the digest's warnings, as far as its first full stop.
+fn warnings_of(mail: PassMail) -> List<Text> {
+  warnings = mail.digest.body.lines().filter_map(line => line.strip_prefix("  Warning: "))
+  warnings.map(warning => copy warning.cut('.').0)
+}
+
+test "an entry after a clock reset gets its own alert" {
+  mail = mail_of([
+    heard("north", [
+      beacon_at(start_time, 100, safe),
+      beacon_at(start_time + 10, 101, nominal),
+      beacon_at(0, 0, safe),
+    ]),
+  ])
+  expect subjects_of(mail) == [
+    "SAFE MODE already entered by 2027-01-07T00:00:00Z",
+    "SAFE MODE entered at 1970-01-01T00:00:00Z",
+    "Pass digest 2027-01-07T00:00:00Z: 2 safe-mode entries, last mode safe",
+  ]
+  expect mail.alerts[1].body.contains("Mode before:     nominal\n")
+  expect mail.digest.body == """
+    Pass from 2027-01-07T00:00:00Z to 1970-01-01T00:00:00Z, spacecraft time
+
+    Readings
+      Battery      7.400 to 7.400 V
+      Temperature  21.5 to 21.5 C
+
+    Frames
+      Received         3
+      Lost             0 (no station received them intact)
+      Failed checksum  0 (counted at each station, and not used)
+      Warning: the frame counter restarted 1 time, so more may have been lost.
+      Warning: the clock was reset, from 2027-01-07T00:00:10Z to 1970-01-01T00:00:00Z.
+
+    Stations
+      north  3 valid, 0 failed checksum
+
+    Mode history
+      2027-01-07T00:00:00Z to 2027-01-07T00:00:00Z  safe
+      2027-01-07T00:00:10Z to 2027-01-07T00:00:10Z  nominal
+      1970-01-01T00:00:00Z to 1970-01-01T00:00:00Z  safe
+
+    """
+}
+
+test "a reset that one station heard orders every station's frames" {
+  var captures = [
+    heard("north", [beacon_at(start_time, 100, nominal), beacon_at(20, 2, safe)]),
+    heard("south", [beacon_at(start_time + 20, 102, payload)]),
+    heard("east", [beacon_at(0, 0, boot), beacon_at(10, 1, safe)]),
+  ]
+  captures.swap(0, each(0..3))
+  captures.swap(1, each(1..3))
+
+  mail = mail_of(captures)
+  expect mail.alerts.map(alert => alert.subject) == ["SAFE MODE entered at 1970-01-01T00:00:10Z"]
+  expect mail.alerts[0].body.contains("Mode before:     boot\n")
+  expect mail.digest.body.contains("Lost             1 ")
+  expect warnings_of(mail) == [
+    "the frame counter restarted 1 time, so more may have been lost",
+    "the clock was reset, from 2027-01-07T00:00:20Z to 1970-01-01T00:00:00Z",
+  ]
+  expect mail.digest.body.ends_with("""
+    Mode history
+      2027-01-07T00:00:00Z to 2027-01-07T00:00:00Z  nominal
+      2027-01-07T00:00:20Z to 2027-01-07T00:00:20Z  payload
+      1970-01-01T00:00:00Z to 1970-01-01T00:00:00Z  boot
+      1970-01-01T00:00:10Z to 1970-01-01T00:00:20Z  safe
+
+    """)
+}
+
+fn mail_for_step_back(seconds: u32) -> PassMail {
+  frames = [beacon_at(start_time + seconds, 1, nominal), beacon_at(start_time, 2, safe)]
+  mail_of([heard("north", frames)])
+}
+
+test "a step back of more than an hour is a reset" {
+  mail = mail_for_step_back(3601)
+  expect subjects_of(mail) == [
+    "SAFE MODE entered at 2027-01-07T00:00:00Z",
+    "Pass digest 2027-01-07T01:00:01Z: 1 safe-mode entry, last mode safe",
+  ]
+  expect warnings_of(mail)
+    == ["the clock was reset, from 2027-01-07T01:00:01Z to 2027-01-07T00:00:00Z"]
+}
+
+test "a step back of just an hour isn't a reset" {
+  mail = mail_for_step_back(3600)
+  expect subjects_of(mail) == [
+    "SAFE MODE already entered by 2027-01-07T00:00:00Z",
+    "Pass digest 2027-01-07T00:00:00Z: 1 safe-mode entry, last mode nominal",
+  ]
+  expect warnings_of(mail) == [
+    "the frame counter restarted 1 time, so more may have been lost",
+    "time goes backward in north",
+  ]
+}
+
+test "the digest warns of a capture in which the clock is set again after a reset" {
+  mail = mail_of([
+    heard("north", [
+      beacon_at(start_time, 100, nominal),
+      beacon_at(0, 0, safe),
+      beacon_at(start_time + 20, 1, nominal),
+    ]),
+  ])
+  expect subjects_of(mail) == [
+    "SAFE MODE entered at 1970-01-01T00:00:00Z",
+    "Pass digest 2027-01-07T00:00:00Z: 1 safe-mode entry, last mode safe",
+  ]
+  expect warnings_of(mail) == [
+    "the frame counter restarted 2 times, so more may have been lost",
+    "the clock was reset, from 2027-01-07T00:00:20Z to 1970-01-01T00:00:00Z",
+    "time goes backward in north",
+  ]
 }

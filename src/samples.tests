@@ -2,6 +2,7 @@
 import ./capture { Capture }
 import ./frame { Frame, Mode }
 
+pub const boot: Mode = 0
 pub const nominal: Mode = 1
 pub const payload: Mode = 2
 pub const safe: Mode = 4
@@ -19,6 +20,10 @@ pub fn beacon(counter: Int, mode: Mode, flags: u8 = 0) -> Frame {
     battery_millivolts: 7400,
     temperature_tenths: 215,
   }
+}
+
+pub fn beacon_at(time: u32, counter: Int, mode: Mode) -> Frame {
+  Frame { ..beacon(counter, mode), time }
 }
 
 pub fn file_of(frames: [Frame]) -> List<u8> { frames.flat_map(sent => frame.encode(sent)) }
