@@ -186,3 +186,42 @@ test "the digest warns of a capture in which the clock is set again after a rese
     "time goes backward in north",
   ]
 }
+
+// A frame's mode, and whether each of three stations heard it.
+data Broadcast { is_safe: Bool, is_heard: [Bool; 3] }
+type Broadcasts = List<Broadcast> where 1 <= it.size <= 100
+
+// What the clock says as the pass begins. Either side of the reset lasts at most 1,000 seconds.
+type StartTime = u32 where 7200 <= it <= 4_000_000_000
+
+test "if any station hears both sides of a reset, the mail tells what happened, in order" (
+  before: Broadcasts,
+  after: Broadcasts,
+  start: StartTime,
+) {
+  var captures = [heard("north", []), heard("south", []), heard("east", [])]
+  var expected = List<Text>(), mode_before = "unknown", last_mode = ""
+  witness = each(0..3)
+  for at, next in before + after {
+    counter = if at < before.size { at } else { at - before.size }
+    time = u32(counter * 10) + if at < before.size { start } else { 0 }
+    mode = if next.is_safe { safe } else { nominal }
+
+    // The witness hears the pass's first and last frames, whatever else it misses.
+    var is_heard = copy next.is_heard
+    if at == 0 or at == before.size + after.size - 1 { is_heard[witness] = true }
+    if not is_heard.has(true) { continue }
+
+    for station, hears in is_heard {
+      if hears { captures[station].frames.push(beacon_at(time, counter, mode)) }
+    }
+
+    if next.is_safe and mode_before != "4" { expected.push("alert-{time}-{mode_before}") }
+    (mode_before, last_mode) = ("{mode}", frame.mode_name(mode))
+  }
+
+  mail = mail_of(captures)
+  expect mail.alerts.map(alert => alert.key) == expected
+  expect mail.digest.subject.ends_with("last mode {last_mode}")
+  expect not mail.digest.body.contains(alerts_warning)
+}
