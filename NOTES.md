@@ -12,6 +12,9 @@ None.
 4. A frame whose checksum fails is counted, and nothing in it is believed.
 5. Decoding a valid frame and encoding it again gives back the same bytes.
 6. The relay's password is never printed, and never sent without encryption.
+7. If the mail puts a capture's frames in another order than its station heard them, the digest
+   warns of it.
+8. Nothing that the sent log records is sent again, even if an older build wrote it.
 
 ## Other rules
 
@@ -23,6 +26,15 @@ None.
   later run adds frames, it sends a new digest, and a new alert if they change an entry's time or the
   mode before it.
 - Frames are ordered by spacecraft time, and then by counter. Only identical frames are merged.
+- If a pass has several clock resets, only the largest is used, and on a tie the one from the later
+  time. Frames whose time is strictly nearer to the time after it come after all the others, so one
+  that's exactly halfway comes before. The alerts and the whole digest follow this order.
+- A reset isn't itself an entry, so staying in safe mode through one causes no alert.
+- The digest gives a reset as the times of the last frame before it and the first after it, from any
+  station. A capture that agrees with the reset gets no warning under Stations.
+- A digest is known by its pass's frames, whatever their order. So if the log has a pass from a build
+  that knew nothing of resets, running it again sends no second digest. It does send an alert for
+  each entry whose time and mode before aren't in the log.
 - The frame layout in README.md is the team's format.
 - A mode number with no name is valid, and is shown as "mode 9".
 - Bytes that aren't part of a valid frame count as failed frames, one for each 22 bytes of a stretch

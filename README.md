@@ -41,6 +41,25 @@ A capture file holds 22-byte frames back to back. Numbers are big-endian.
 | 16 | 2 | Temperature, signed, in tenths of a degree Celsius |
 | 18 | 4 | CRC-32 (as in zlib) of the 18 bytes before it |
 
+## Clock resets
+
+A watchdog reset can zero the spacecraft's clock. A step back of more than 3,600 seconds from one
+valid frame to the next in a capture is taken as a reset. Every station's frames that are nearer to
+the time after that step then come last, and the digest says that the clock was reset.
+
+The frames can't settle every order, so **an alert can still be missing or wrong** after:
+
+- **A second reset in one pass.** Only the largest is used. The digest warns under Stations of each
+  capture that this leaves out of order.
+- **A clock that is set again in the same pass.** The frames from then on are put before the reset,
+  so the last mode can be wrong too. The digest warns under Stations of each capture that this
+  leaves out of order.
+- **A reset that no single capture shows,** as when one station heard only what came before it and
+  the other only what came after. The frames stay in order of time, and there's no warning of a
+  reset.
+- **A later reset that repeats an entry's time and mode before.** The sent log takes it for the
+  earlier entry, so there's no alert, and only its pass's digest reports it.
+
 ## What's proved, and what's tested
 
 Proved for every input, with where each proof stops:
@@ -55,13 +74,17 @@ Proved for every input, with where each proof stops:
   for all of them, or the sent log says that it did before. It goes on to deliver the mail unless
   reading the login, reading the captures or opening the sent log fails, so output that's lost can't
   stop it. That those three succeed on good input is only tested, and so is what `preview` prints.
-- **Alerts.** The merged timeline has each frame that any station heard, once, in order of time and
-  then counter, and no others. A pass's mail has exactly one alert for each entry into safe mode in
-  that timeline, and no others. Those are the real entries only if the spacecraft's clock never goes
-  back. An alert's wording, and the alerts' order, are only tested.
+- **Resets.** A reset is found exactly when a capture steps back by more than 3,600 seconds. It's
+  the largest such step, and on a tie the one from the later time.
+- **Alerts.** The merged timeline has each frame that any station heard, once, and no others. Those
+  that are nearer to the time after a reset come last, and otherwise they're in order of time and
+  then counter. A pass's mail has exactly one alert for each entry into safe mode in that timeline,
+  and no others. Those are the real entries only if that's the order in which the frames were sent
+  (see "Clock resets"). An alert's wording, and the alerts' order, are only tested.
 - **The digest.** It's made from all the captures, that timeline and the number of alerts. The
-  functions that work out a reading's range, the frames lost and the mode history are right. That
-  their figures reach the right lines of the digest, and its warnings, are only tested.
+  functions that work out a reading's range, the frames lost and the mode history are right. The
+  one that checks a capture's order notices whenever the timeline has two of its frames the other
+  way round. That their answers reach the right lines and warnings of the digest is only tested.
 - **Order.** The digest isn't sent to anyone until the relay has accepted every alert for them, or the
   sent log says that it did before.
 - **Nothing is left out.** Unless the relay can't be used or the run is interrupted, it's offered each

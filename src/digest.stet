@@ -2,9 +2,11 @@
 import crc
 import unicode
 import ./capture { Capture }
+import ./clock_reset { ClockReset, is_after }
 import ./frame { Frame, mode_name, time_text }
 import ./letter { Letter }
 import ./summary
+import ./timeline { place_of }
 
 type Volts = Decimal(3)
 type Celsius = Decimal(1)
@@ -13,11 +15,12 @@ type Celsius = Decimal(1)
 pub fn write(captures: [Capture], frames: [Frame], entry_count: Int, written: Moment) -> Letter {
   claim result.key.starts_with("digest-")
 
+  reset = clock_reset.find(captures)
   if frames.is_empty() {
     return Letter {
       key: key_of_files(captures, written),
       subject: "Pass digest: no valid frames",
-      body: "No valid frame was received.\n\n{stations_section(captures)}",
+      body: "No valid frame was received.\n\n{stations_section(captures, reset)}",
     }
   }
 
@@ -26,8 +29,8 @@ pub fn write(captures: [Capture], frames: [Frame], entry_count: Int, written: Mo
   sections: List<Text> = [
     "Pass from {time_text(first.time)} to {time_text(last.time)}, spacecraft time\n",
     readings_section(frames),
-    frames_section(captures, frames),
-    stations_section(captures),
+    frames_section(captures, frames, reset),
+    stations_section(captures, reset),
     modes_section(frames),
   ]
   Letter {
@@ -37,11 +40,14 @@ pub fn write(captures: [Capture], frames: [Frame], entry_count: Int, written: Mo
   }
 }
 
-// A pass is known by its frames, whatever its files are called and whichever comes first.
+// A pass is known by its frames, whatever its files are called and whichever comes first. Sent
+// logs hold keys made from the frames in order of time, even across a reset, so any other order
+// would send old digests again.
 fn key_of(frames: [Frame]) -> Text {
+  by_time = frames.sorted()
   var fingerprint: u64 = 0
-  for heard in frames { fingerprint = crc.crc64(fingerprint, frame.encode(heard)) }
-  "digest-{frames[0].time}-{fingerprint.hex(16)}"
+  for heard in by_time { fingerprint = crc.crc64(fingerprint, frame.encode(heard)) }
+  "digest-{by_time[0].time}-{fingerprint.hex(16)}"
 }
 
 // With no frames, it's known by its files. Two passes can leave the same bytes, such as none at
@@ -63,7 +69,7 @@ fn readings_section(frames: [Frame]) -> Text {
   ])
 }
 
-fn frames_section(captures: [Capture], frames: [Frame]) -> Text {
+fn frames_section(captures: [Capture], frames: [Frame], reset: ClockReset?) -> Text {
   gaps = summary.gaps_in(frames)
   damaged_count = captures.sum(capture => capture.damaged_count)
   var text = section("Frames", [
@@ -76,16 +82,22 @@ fn frames_section(captures: [Capture], frames: [Frame]) -> Text {
     text.add("  Warning: the frame counter restarted {times}, so more may have been lost.\n")
   }
 
+  // A reset was heard from both sides, so there's a frame before the first one after it.
+  if frames.find_where(heard => is_after(heard, reset)) is some(at) {
+    (from, to) = (time_text(frames[at - 1].time), time_text(frames[at].time))
+    text.add("  Warning: the clock was reset, from {from} to {to}.\n")
+  }
+
   text
 }
 
-fn stations_section(captures: [Capture]) -> Text {
+fn stations_section(captures: [Capture], reset: ClockReset?) -> Text {
   var text = section("Stations", captures.map(capture => [
     capture.station,
     "{capture.frames.size} valid, {capture.damaged_count} failed checksum",
   ]))
   for capture in captures {
-    if disorder_in(capture.frames) is some(disorder) {
+    if disorder_in(capture.frames, reset) is some(disorder) {
       text.add("  Warning: {disorder} in {capture.station}. Unless the file is just out of order, ")
       text.add("the safe-mode alerts may be missing or wrong, and so may the last mode, the mode ")
       text.add("history and the count of lost frames.\n")
@@ -96,13 +108,26 @@ fn stations_section(captures: [Capture]) -> Text {
 }
 
 // Says why the timeline has these frames in another order than the station heard them, if it does.
-fn disorder_in(frames: [Frame]) -> Text? {
-  if frames.is_sorted() { return none }
+fn disorder_in(frames: [Frame], reset: ClockReset?) -> Text? {
+  if frames.is_sorted_by(heard => place_of(heard, reset)) { return none }
 
-  if frames.map(heard => heard.time).is_sorted() {
+  if frames.is_sorted_by(heard => (is_after(heard, reset), heard.time)) {
     "the counter restarts within one second"
   } else {
     "time goes backward"
+  }
+}
+
+// If `disorder_in` finds nothing in a capture, the timeline has any two of its frames as they were
+// heard.
+pub proof fn no_disorder_is_missed(captures: [Capture], capture: Capture, i: Int, j: Int) {
+  require 0 <= i < j < capture.frames.size
+  require disorder_in(capture.frames, clock_reset.find(captures)) is none
+  claim every later in 0..timeline.merge(captures).size {
+    every earlier in 0..later {
+      timeline.merge(captures)[earlier] != capture.frames[j]
+        or timeline.merge(captures)[later] != capture.frames[i]
+    }
   }
 }
 

@@ -65,7 +65,7 @@ pub data Frame {
   temperature_tenths: i16,  // tenths of a degree Celsius
 }
 
-// Frames compare field by field, so this is the order in which the spacecraft sent them.
+// Frames compare field by field, which is the order sent unless the clock was reset.
 pub Frame is Ordered
 
 pub fn encode(frame: Frame) -> List<u8> {

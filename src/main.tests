@@ -6,7 +6,7 @@ import server/scenarios {
   read_file, set_disk_fault, set_peer, write_file,
 }
 import ./frame
-import ./samples { beacon, file_of, nominal, safe }
+import ./samples { beacon, beacon_at, file_of, nominal, safe, start_time }
 
 // Both stations hear the first entry into safe mode, and only south hears the second.
 fn with_pass(scene: fn()) {
@@ -273,6 +273,32 @@ test "the log knows a recipient in any case, and a new one gets all the mail" wi
     expect run_command("{command.replace("ann@", "ANN@")} --to bo@example.com").exit_code == 0
     expect inbox(since, "bo") == subjects
     expect since.outgoing_calls("MAIL").size == 6
+  })
+}
+
+test "what an old log records of a pass with a reset isn't sent again" with scenarios {
+  with_pass(() => {
+    write_file("north", file_of([
+      beacon_at(start_time, 100, nominal),
+      beacon_at(start_time + 10, 101, safe),
+      beacon_at(start_time + 20, 102, nominal),
+      beacon_at(0, 0, safe),
+    ]))
+    write_file("south", "")
+
+    // A build that knew nothing of resets wrote this, and missed the entry from nominal at time 0.
+    write_file(
+      "sent-mail.log",
+      """
+        alert-0-unknown <ann@example.com>
+        alert-1799280010-1 <ann@example.com>
+        digest-0-1fec6df30174e454 <ann@example.com>
+
+        """,
+    )
+    (command, since) = (send_command(), checkpoint())
+    expect run_command(command).exit_code == 0
+    expect inbox(since, "ann") == ["SAFE MODE entered at 1970-01-01T00:00:00Z"]
   })
 }
 

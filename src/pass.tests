@@ -18,6 +18,15 @@ test "nothing in a frame whose checksum fails is used" {
 }
 
 test "any frames give the same alerts from two stations as from one" (frames: List<Frame>) {
+  (north, south) = (capture.read("north", file_of(frames)), capture.read("south", file_of(frames)))
+  expect mail_for([north, south], Moment.epoch()).alerts == mail_for([north], Moment.epoch()).alerts
+}
+
+test "within an hour, it doesn't matter in which order a second station heard them" (
+  drawn: List<Frame>,
+  start: u16,
+) {
+  frames = drawn.map(sent => Frame { ..sent, time: u32(start) + sent.time % 3601 })
   north = capture.read("north", file_of(frames))
   south = capture.read("south", file_of(frames.reversed()))
   expect mail_for([north, south], Moment.epoch()).alerts == mail_for([north], Moment.epoch()).alerts
@@ -25,10 +34,9 @@ test "any frames give the same alerts from two stations as from one" (frames: Li
 
 const alerts_warning = "safe-mode alerts may be missing or wrong"
 
-test "the digest casts doubt on the alerts if the clock was reset" {
-  after_reset = Frame { ..beacon(0, safe), time: 0 }
-  mail =
-    mail_for([heard("north", [beacon(8, safe), beacon(9, nominal), after_reset])], Moment.epoch())
+test "the digest casts doubt on the alerts if the clock went back too little for a reset" {
+  frames = [beacon(8, safe), beacon(9, nominal), beacon(0, safe)]
+  mail = mail_for([heard("north", frames)], Moment.epoch())
   expect mail.digest.body.contains(alerts_warning)
 }
 
@@ -213,7 +221,9 @@ test "if any station hears both sides of a reset, the mail tells what happened, 
     if not is_heard.has(true) { continue }
 
     for station, hears in is_heard {
-      if hears { captures[station].frames.push(beacon_at(time, counter, mode)) }
+      if hears {
+        captures[station].frames.push(beacon_at(time, counter, mode))
+      }
     }
 
     if next.is_safe and mode_before != "4" { expected.push("alert-{time}-{mode_before}") }

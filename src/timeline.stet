@@ -1,5 +1,6 @@
 // Merges what the stations heard into one timeline, and finds what happened in it.
 import ./capture { Capture }
+import ./clock_reset { ClockReset, is_after }
 import ./frame { Frame, Mode, safe_mode }
 
 // Returns each frame that any station heard, once, in the order that the spacecraft sent them.
@@ -12,18 +13,32 @@ pub fn merge(captures: [Capture]) -> List<Frame> {
     any capture in captures { capture.frames.has(kept) }
   }
 
-  claim every i in 1..result.size { result[i - 1] < result[i] }
+  spec found = clock_reset.find(captures)
+  claim every i in 1..result.size { place_of(result[i - 1], found) < place_of(result[i], found) }
 
-  // That order is by time and then by counter, however Frame's fields are arranged.
+  // Frames from after a reset come last. Otherwise the order is by time and then by counter,
+  // however Frame's fields are arranged.
   claim every i in 1..result.size {
-    result[i - 1].time < result[i].time
-      or (result[i - 1].time == result[i].time and result[i - 1].counter <= result[i].counter)
+    (earlier, later) = (result[i - 1], result[i])
+    if is_after(earlier, found) == is_after(later, found) {
+      earlier.time < later.time or (earlier.time == later.time and earlier.counter <= later.counter)
+    } else {
+      is_after(later, found)
+    }
   }
 
+  reset = clock_reset.find(captures)
   var frames = captures.flat_map(capture => capture.frames)
-  frames.sort()
+
+  // With no reset the two sorts agree, and the plain one is faster.
+  if reset is none { frames.sort() } else { frames.sort_by(heard => place_of(heard, reset)) }
   frames.dedup()
   frames
+}
+
+// The timeline has its frames in the order of their places.
+pub fn place_of(heard: Frame, reset: ClockReset?) -> (Bool, Frame) {
+  (is_after(heard, reset), heard)
 }
 
 // What identifies an entry into safe mode. `mode_before` is none if the pass began in safe mode.

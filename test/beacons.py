@@ -8,8 +8,8 @@ NOMINAL, PAYLOAD, SAFE = 1, 2, 4
 START_TIME = 1_799_280_000  # 2027-01-07T00:00:00Z
 
 
-def beacon(counter, mode, flags=0, millivolts=7400, tenths=215):
-    time = START_TIME + 10 * counter
+def beacon(counter, mode, flags=0, millivolts=7400, tenths=215, start=START_TIME):
+    time = start + 10 * counter
     fields = struct.pack(">IIIBBHh", 0x1ACFFC1D, counter, time, mode, flags, millivolts, tenths)
     return fields + struct.pack(">I", zlib.crc32(fields))
 

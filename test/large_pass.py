@@ -13,6 +13,16 @@ assert result.stdout.count("Subject: SAFE MODE entered") == 500
 assert "Received         500000\n" in result.stdout
 assert "Lost             0 " in result.stdout
 
+# The clock is reset at the end of north's capture, and south hears nothing before that.
+after_reset = [beacon(n, SAFE if n % 1000 < 10 else NOMINAL, start=0) for n in range(200_000)]
+write_capture("reset_north.cap", frames[:299_000] + after_reset[:1000])
+write_capture("reset_south.cap", after_reset)
+result = run("preview reset_south.cap reset_north.cap")
+assert result.returncode == 0, result.stderr
+assert result.stdout.count("Subject: SAFE MODE entered") == 299 + 199  # It stays safe through it.
+assert "Lost             0 " in result.stdout
+assert "the clock was reset, from 2027-02-10T14:33:10Z to 1970-01-01T00:00:00Z.\n" in result.stdout
+
 # Each marker makes the search try a checksum, so this is the slowest kind of damage.
 write_capture("noise.cap", [bytes.fromhex("1acffc1d") * 5_500_000])
 result = run("preview noise.cap")
