@@ -3,7 +3,7 @@ import shlex
 import tasks
 import server/scenarios {
   Checkpoint, CommandResult, checkpoint, mail_relay_address, run_command, set_certificate_problem,
-  read_file, set_disk_fault, set_peer, write_file,
+  read_file, read_file_bytes, set_disk_fault, set_peer, write_file,
 }
 import ./frame
 import ./samples { beacon, beacon_at, file_of, nominal, safe, start_time }
@@ -318,4 +318,59 @@ test "the sent log can't be a capture file" with scenarios {
     expect run.exit_code == 2
     expect run.stderr == "beacon-mail: the sent log can't be one of the capture files\n"
   })
+}
+
+test "another pass's capture is refused as the sent log, and left unchanged" with scenarios {
+  with_pass(() => {
+    last_pass = file_of([beacon(0, nominal)])
+    write_file("old.cap", last_pass)
+    (command, since) = (send_command("--sent-log old.cap"), checkpoint())
+    expect run_command(command) == CommandResult {
+      exit_code: 2,
+      stdout: "{subjects.join("\n")}\n",
+      stderr: "beacon-mail: \"old.cap\" isn't a sent log\n",
+    }
+
+    expect inbox(since, "ann") == []
+    expect read_file_bytes("old.cap") == last_pass
+  })
+}
+
+// Sends a silent pass through a relay that's down, so a log that's accepted gives exit code 1.
+fn check_log(name: Str, contents: Str, exit_code: u8, error_has: Str) {
+  scenarios.run(
+    main,
+    autostart: false,
+    files: [("north", ""), ("south", ""), (name, contents)],
+    () => {
+      command = send_command(if name == "sent-mail.log" { "" } else { "--sent-log {name}" })
+      set_peer("smtp", :down)
+      run = run_command(command)
+      expect (run.exit_code, run.stdout) == (exit_code, "Pass digest: no valid frames\n")
+      expect run.stderr.contains(error_has)
+      expect read_file(name) == contents
+    },
+  )
+}
+
+test "a file isn't a sent log just because a later line could be in one" with scenarios {
+  notes = "alerts to look at\nalert-1799280020-1 <ann@example.com>\n"
+  check_log("notes.txt", notes, 2, "isn't a sent log")
+}
+
+test "the default log is refused too if it's some other file" with scenarios {
+  check_log("sent-mail.log", "\n\nPass 412: nothing heard\n", 2, "isn't a sent log")
+}
+
+test "a sent log may begin with a line that was cut short" with scenarios {
+  check_log("team.log", "dig\nalert-1799280020-1 <ann@example.com>\n", 1, "relay")
+}
+
+test "a sent log may begin with zero bytes, and have anything after its first line" with scenarios {
+  check_log(
+    "team.log",
+    "\0\0\0\0\nalert-1799280020-1 <ann@example.com>\nchecked by hand\n",
+    1,
+    "relay",
+  )
 }
