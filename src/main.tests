@@ -374,3 +374,48 @@ test "a sent log may begin with zero bytes, and have anything after its first li
     "relay",
   )
 }
+
+// What follows a start of "alert-" or "digest-" on a file's first line that isn't empty.
+type LineEnd = end_of_file | line_break(rest: List<u8>) | more(next: LineByte, rest: List<u8>)
+type LineByte = u8 where it is not (0 | '\n' | '\r')
+type Small = Int where 0 <= it <= 7
+
+test "any file is used if it begins as a sent log does, and otherwise refused and left unchanged" (
+  blank_lines: Small,
+  is_digest: Bool,
+  cut_off: Small,
+  line_end: LineEnd,
+  zeros_at: List<Small>,
+) with scenarios {
+  (word, line_break) = (if is_digest { "digest-" } else { "alert-" }, each("\n", "\r\n"))
+  start = word[..max(word.size - cut_off, 1)]
+  var file = concat([line_break.repeat(blank_lines), start]), is_log = true
+  match line_end {
+    :end_of_file => {}
+    :line_break(rest) => file.append(concat([line_break, rest]))
+    :more(next, rest) => {
+      if start != word and next == word[start.size] { return }  // That's just a longer start.
+      file.append(concat([[next], rest]))
+      is_log = start == word
+    }
+  }
+
+  for at in zeros_at { file.insert(min(at, file.size), 0) }
+  with_pass(() => {
+    write_file("log", file)
+    (command, since) = (send_command("--sent-log log"), checkpoint())
+    run = run_command(command)
+    expect (run.exit_code, inbox(since, "ann")) == if is_log { (0, subjects) } else { (2, []) }
+    expect is_log or read_file_bytes("log") == file
+  })
+}
+
+test "a file of one short line is a sent log only if that is blank or could start a key"
+    with scenarios {
+  byte = u8(each(0..256))
+  with_pass(() => {
+    write_file("log", concat(["\n\0", [byte], "\n"]))
+    is_log = byte is 0 | '\n' | '\r' | 'a' | 'd'
+    expect run_command(send_command("--sent-log log")).exit_code == if is_log { 0 } else { 2 }
+  })
+}

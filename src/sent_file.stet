@@ -17,6 +17,9 @@ pub fn open(path: Path) -> SentFile {
   // It adds nothing yet, so a full disk can't stop the run here.
   claim io.Appender.add never called
 
+  // Nor does it change the file in any other way, since it may turn out not to be a sent log.
+  claim never uses files except [io.open_appender, files.read]
+
   appender = io.open_appender(path)
   text = appender.file.read_all().utf8_lossy()
 
