@@ -15,6 +15,7 @@ None.
 7. If the mail puts a capture's frames in another order than its station heard them, the digest
    warns of it.
 8. Nothing that the sent log records is sent again, even if an older build wrote it.
+9. A file that is refused as a sent log is left unchanged.
 
 ## Other rules
 
@@ -57,5 +58,10 @@ None.
   warns and carries on. It waits for a reader that has only paused.
 - The sender's domain has to be a host name, so it can't have an underscore.
 - Addresses that differ only in case are one recipient.
+- A file is a sent log if, ignoring zero bytes, it has no line that isn't empty, or the first such
+  line begins with `alert-` or `digest-`, or is a cut-short start of either. Lines may end in CR LF,
+  and a byte order mark is skipped. For any other file, the default log included, `send` prints the
+  subjects, sends nothing and exits with 2. So it does for one of the run's own captures, even if
+  that's empty.
 - Runs that share a sent log take turns. If the log can't be opened, nothing is sent. If it then can't
   be written, the run warns and carries on.

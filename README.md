@@ -21,7 +21,8 @@ To send it, put the relay's password in the environment variable `RELAY_PASSWORD
 - `--tls` is `starttls` (the default), `implicit` (for port 465) or `off` (which allows no login).
   To trust your own certificate authority, set `SSL_CERT_FILE`.
 - `--sent-log` names the record of what's been sent, which is sent-mail.log in the current folder by
-  default. With the same log, a second run sends only what's missing.
+  default. With the same log, a second run sends only what's missing. A file that doesn't begin as
+  a sent log does is refused, and left unchanged.
 
 `send` exits with 0 if everyone has been sent everything, 1 if some mail is still to send (so run it
 again), and 2 if a bad option or file stopped it before it sent anything.
@@ -107,6 +108,7 @@ Checked at run time: each sign-in first checks that the connection is encrypted.
 The compiler keeps the password's text inside src/login.stet, which only hands it to the SMTP
 sign-in. The encoded command then passes through src/relay.stet on its way to the connection.
 
-Also only tested: the command line's parsing, two runs at once, and runs that meet a crash, a power
-cut, a full disk or a failing relay. The mail for generated passes is compared with a plain model in
-src/pass_model.tests. The scripts in test/ need Python 3 and openssl.
+Also only tested: the command line's parsing, refusing a file that isn't a sent log, two runs at
+once, and runs that meet a crash, a power cut, a full disk or a failing relay. The mail for generated
+passes is compared with a plain model in src/pass_model.tests. The scripts in test/ need Python 3
+and openssl.

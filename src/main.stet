@@ -135,7 +135,9 @@ fn open_sent_log(named: cli.File?, captures: [cli.File]) -> SentFile {
     fail Failure.not_started("the sent log can't be one of the capture files")
   }
 
-  sent_file.open(path)
+  sent_file.open(path) catch sent_file.NotASentLog(e) {
+    fail Failure.not_started("\"{e.name}\" isn't a sent log")
+  }
 }
 
 // The mail matters more than what's printed about it, so output that's lost is only a warning.

@@ -344,7 +344,7 @@ fn check_log(name: Str, contents: Str, exit_code: u8, error_has: Str) {
     files: [("north", ""), ("south", ""), (name, contents)],
     () => {
       command = send_command(if name == "sent-mail.log" { "" } else { "--sent-log {name}" })
-      set_peer("smtp", :down)
+      set_peer("smtp", :down, optional: exit_code == 2)  // A refusal never reaches the relay.
       run = run_command(command)
       expect (run.exit_code, run.stdout) == (exit_code, "Pass digest: no valid frames\n")
       expect run.stderr.contains(error_has)

@@ -12,6 +12,8 @@ pub type SentFile {
   pub readonly new_letter_count: Int = 0,
 }
 
+pub data NotASentLog { name: Text }
+
 // Other runs wait here until this one drops the file, so that two can't both send the same letter.
 pub fn open(path: Path) -> SentFile {
   // It adds nothing yet, so a full disk can't stop the run here.
@@ -22,10 +24,20 @@ pub fn open(path: Path) -> SentFile {
 
   appender = io.open_appender(path)
   text = appender.file.read_all().utf8_lossy()
+  if not is_sent_log(text) { fail NotASentLog { name: appender.file.name } }
 
   var lines = Set<Text>()
   for line in text.lines() { lines.add(line) }
   SentFile { appender, lines, ends_mid_line: not text.is_empty() and not text.ends_with("\n") }
+}
+
+const key_starts: [Str] = ["alert-", "digest-"]
+
+// A crash can leave zero bytes in a log, or cut its first line short.
+fn is_sent_log(text: Str) -> Bool {
+  without_zeros = text.replace("\0", "")
+  first = without_zeros.lines().first_where(line => not line.is_empty()) else return true
+  key_starts.any(start => first.starts_with(start) or start.starts_with(first))
 }
 
 fn line_for(letter: Letter, member: Email) -> Text { "{letter.key} <{member.lower_ascii()}>" }
