@@ -2,7 +2,10 @@
 
 ## Open questions about the spec
 
-None.
+1. **Should a pass with a reset that an older build mailed get a corrected digest?** Run again, it
+   gets none, since the log records its digest. It does get each alert whose time and mode before
+   aren't in the log. Those arrive after the old digest, and one may be for an entry that was
+   reported with the wrong mode before. The alternative is a second digest, against rule 8.
 
 ## Rules that must always hold
 
@@ -16,6 +19,8 @@ None.
    warns of it.
 8. Nothing that the sent log records is sent again, even if an older build wrote it.
 9. A file that is refused as a sent log is left unchanged.
+
+README.md gives the clock resets for which the frames can't ensure the first two.
 
 ## Other rules
 
@@ -33,9 +38,7 @@ None.
 - A reset isn't itself an entry, so staying in safe mode through one causes no alert.
 - The digest gives a reset as the times of the last frame before it and the first after it, from any
   station. A capture that agrees with the reset gets no warning under Stations.
-- A digest is known by its pass's frames, whatever their order. So if the log has a pass from a build
-  that knew nothing of resets, running it again sends no second digest. It does send an alert for
-  each entry whose time and mode before aren't in the log.
+- A digest is known by its pass's frames, whatever their order.
 - The frame layout in README.md is the team's format.
 - A mode number with no name is valid, and is shown as "mode 9".
 - Bytes that aren't part of a valid frame count as failed frames, one for each 22 bytes of a stretch
