@@ -2,10 +2,7 @@
 
 ## Open questions about the spec
 
-1. **Should a pass with a reset that an older build mailed get a corrected digest?** Run again, it
-   gets none, since the log records its digest. It does get each alert whose time and mode before
-   aren't in the log. Those arrive after the old digest, and one may be for an entry that was
-   reported with the wrong mode before. The alternative is a second digest, against rule 8.
+None.
 
 ## Rules that must always hold
 
@@ -18,7 +15,10 @@
 7. If the mail puts a capture's frames in another order than its station heard them, the digest
    warns of it.
 8. Nothing that the sent log records is sent again, even if an older build wrote it.
-9. A file that is refused as a sent log is left unchanged.
+9. A file that is refused as a sent log or as a history is left unchanged.
+10. The history never costs anyone an alert. Whoever gets a digest has been sent one for every stay
+    that its pass heard, whatever order the runs came in and whichever of them failed.
+11. Without `--history`, no run's mail depends on a history, and none is read or written.
 
 README.md gives the clock resets for which the frames can't ensure the first two.
 
@@ -26,11 +26,11 @@ README.md gives the clock resets for which the frames can't ensure the first two
 
 - An entry's time and flags are those of the first frame that any station heard in safe mode. Its
   mode before is that of the last frame heard before it.
-- A pass that begins in safe mode gets an alert, which says that the mode before is unknown. So a
-  spacecraft that stays in safe mode causes one such alert for each pass.
+- Without a history, a pass that begins in safe mode gets an alert, which says that the mode before
+  is unknown. So a spacecraft that stays in safe mode causes one such alert for each pass.
 - A run should be given all of a pass's captures, and only that pass's. One capture is accepted. If a
-  later run adds frames, it sends a new digest, and a new alert if they change an entry's time or the
-  mode before it.
+  later run adds frames, it sends a new digest. Without a history, it also sends a new alert if they
+  change an entry's time or the mode before it.
 - Frames are ordered by spacecraft time, and then by counter. Only identical frames are merged.
 - If a pass has several clock resets, only the largest is used, and on a tie the one from the later
   time. Frames whose time is strictly nearer to the time after it come after all the others, so one
@@ -38,7 +38,9 @@ README.md gives the clock resets for which the frames can't ensure the first two
 - A reset isn't itself an entry, so staying in safe mode through one causes no alert.
 - The digest gives a reset as the times of the last frame before it and the first after it, from any
   station. A capture that agrees with the reset gets no warning under Stations.
-- A digest is known by its pass's frames, whatever their order.
+- A digest is known by its pass's frames, whatever their order. So if the log has a pass from a build
+  that knew nothing of resets, running it again sends no second digest. It does send an alert for
+  each entry whose time and mode before aren't in the log.
 - The frame layout in README.md is the team's format.
 - A mode number with no name is valid, and is shown as "mode 9".
 - Bytes that aren't part of a valid frame count as failed frames, one for each 22 bytes of a stretch
@@ -68,3 +70,33 @@ README.md gives the clock resets for which the frames can't ensure the first two
   that's empty.
 - Runs that share a sent log take turns. If the log can't be opened, nothing is sent. If it then can't
   be written, the run warns and carries on.
+
+### With `--history`
+
+- `send` records the run's valid frames and alerts before it opens the sent log or contacts the
+  relay. `preview` shows the same mail, and never writes. Runs that share a history take turns at
+  it, and a crash never spoils it.
+- A missing or empty file is an empty history. If the file can't be opened, isn't a history, or is
+  the run's sent log or capture, the command prints what it would without the option, sends nothing
+  and exits with 2. If only writing fails, as when the file's folder is missing, `send` warns and
+  carries on.
+- A run with no valid frame records nothing. One with a clock reset, or any frame dated before 2000,
+  records only a *break* after the history's latest frame, if any. Both get the mail that they would
+  without a history.
+- The recorded frames and the run's go on one timeline. Two neighbors are *joined* if no break lies
+  between them, and they're at most 3,600 seconds apart, or at most 86,400 with the counter going
+  up. A *stay* is a whole series of joined frames in safe mode.
+- A stay holding a frame that a recorded alert reported keeps that alert, word for word (the earliest
+  frame's, if several). Any other gets an alert for its first frame, whose mode before is that of the
+  frame joined before it, or else unknown. If that frame is over 3,600 seconds earlier, the alert
+  says "already entered by" and "MODE, last heard at TIME", and the sent log knows it as one whose
+  mode before is unknown.
+- A run's alerts, oldest first, are those of each stay that holds one of its frames or lies next to
+  one, joined or not. Stays whose alerts have the same time and mode before share the oldest one's.
+- The digest describes the run's own captures, and the sent log knows it by them. Its subject counts
+  the stays that begin from the run's first frame to its last.
+- If a frame is joined before the run's first, the digest ends with "Before this pass". That gives
+  the frame's time and mode, and the flags that are set in any of the run's frames but not in it.
+- If that frame is in safe mode, its mode reads "safe since" the time of its stay's first frame. The
+  subject then ends "still safe since" that time if the run ends in that stay, or "recovered to" the
+  last mode if it ends outside safe mode.
