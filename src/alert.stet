@@ -1,28 +1,38 @@
 // Words the alert for an entry into safe mode.
-import ./frame { mode_name, names_of_flags, time_text }
+import ./frame { Frame, flags_text, mode_name, time_text }
 import ./letter { Letter }
 import ./timeline { EntryId, SafeEntry }
 
 pub fn write(entry: SafeEntry) -> Letter {
   claim result.key == key_text(entry.id)
 
-  time = time_text(entry.id.time)
-  (subject, mode_before) = if entry.id.mode_before is some(mode) {
-    ("SAFE MODE entered at {time}", mode_name(mode))
-  } else {
-    ("SAFE MODE already entered by {time}", "unknown, as the pass began in safe mode")
-  }
+  compose(
+    entry,
+    entry.id.mode_before.map(mode => mode_name(mode))
+      else "unknown, as the pass began in safe mode",
+  )
+}
 
-  flags = if entry.flags == 0 { "none" } else { names_of_flags(entry.flags).join(", ") }
+// For an entry that came at some time in a long silence, between these two frames.
+pub fn write_after_silence(last_heard: Frame, first: Frame) -> Letter {
+  claim result.key == key_text(EntryId { time: first.time, mode_before: none })
+
+  entry = SafeEntry { id: EntryId { time: first.time, mode_before: none }, flags: first.flags }
+  compose(entry, "{mode_name(last_heard.mode)}, last heard at {time_text(last_heard.time)}")
+}
+
+fn compose(entry: SafeEntry, mode_before: Str) -> Letter {
+  time = time_text(entry.id.time)
+  entered = if entry.id.mode_before is none { "already entered by" } else { "entered at" }
   body = """
     The spacecraft went into safe mode.
 
     Spacecraft time: {time} (the first frame heard in safe mode)
     Mode before:     {mode_before}
-    Flags set:       {flags} (0x{entry.flags.hex(2)})
+    Flags set:       {flags_text(entry.flags)}
 
     """
-  Letter { key: key_of(entry.id), subject, body }
+  Letter { key: key_of(entry.id), subject: "SAFE MODE {entered} {time}", body }
 }
 
 fn key_of(id: EntryId) -> Text {

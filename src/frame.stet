@@ -45,13 +45,18 @@ const flag_names: [Str] = [
   "payload fault",
 ]
 
-pub fn names_of_flags(flags: u8) -> List<Text> {
+fn names_of_flags(flags: u8) -> List<Text> {
   var names = List<Text>()
   for bit, name in flag_names {
     if ((flags >> bit) & 1) == 1 { names.push(name) }
   }
 
   names
+}
+
+pub fn flags_text(flags: u8) -> Text {
+  names = if flags == 0 { "none" } else { names_of_flags(flags).join(", ") }
+  "{names} (0x{flags.hex(2)})"
 }
 
 pub fn time_text(time: u32) -> Text { Timestamp.of(Moment.from_seconds(time)).text() }

@@ -50,3 +50,9 @@ pub fn Track.stays(self) -> List<Stay> {
 
   stays
 }
+
+// Whether the stay holds one of these frames or lies next to one, joined or not.
+pub fn Track.is_near(self, stay: Stay, heard: Set<Frame>) -> Bool {
+  (from, to) = (max(stay.first - 1, 0), min(stay.last + 2, @frames.size))
+  @frames[from..to].any(nearby => heard.has(nearby))
+}
