@@ -3,7 +3,7 @@ import crc
 import unicode
 import ./capture { Capture }
 import ./clock_reset { ClockReset, is_after }
-import ./frame { Frame, mode_name, time_text }
+import ./frame { Frame, flags_text, mode_name, safe_mode, time_text }
 import ./letter { Letter }
 import ./summary
 import ./timeline { place_of }
@@ -11,8 +11,20 @@ import ./timeline { place_of }
 type Volts = Decimal(3)
 type Celsius = Decimal(1)
 
+// What a history adds to a digest: the frame joined before the pass's first, and that frame's stay
+// if it's in safe mode.
+pub data BeforePass { last_heard: Frame, stay: EarlierStay? }
+
+pub data EarlierStay { since: u32, outlasts_pass: Bool }
+
 // `frames` is the captures' merged timeline, and `written` is when the last of them was written.
-pub fn write(captures: [Capture], frames: [Frame], entry_count: Int, written: Moment) -> Letter {
+pub fn write(
+  captures: [Capture],
+  frames: [Frame],
+  entry_count: Int,
+  written: Moment,
+  before: BeforePass? = none,
+) -> Letter {
   claim result.key.starts_with("digest-")
 
   reset = clock_reset.find(captures)
@@ -26,18 +38,29 @@ pub fn write(captures: [Capture], frames: [Frame], entry_count: Int, written: Mo
 
   (first, last) = (frames[0], frames[frames.size - 1])
   entries = entry_count.with_noun("safe-mode entry", "safe-mode entries")
-  sections: List<Text> = [
+  var sections: List<Text> = [
     "Pass from {time_text(first.time)} to {time_text(last.time)}, spacecraft time\n",
     readings_section(frames),
     frames_section(captures, frames, reset),
     stations_section(captures, reset),
     modes_section(frames),
   ]
+  if before is some(known) { sections.push(before_section(known, frames)) }
+
   Letter {
     key: key_of(frames),
-    subject: "Pass digest {time_text(first.time)}: {entries}, last mode {mode_name(last.mode)}",
+    subject: "Pass digest {time_text(first.time)}: {entries}, {outcome(last, before?.stay)}",
     body: sections.join("\n"),
   }
+}
+
+fn outcome(last: Frame, earlier: EarlierStay?) -> Text {
+  if earlier is some(stay) {
+    if stay.outlasts_pass { return "still safe since {time_text(stay.since)}" }
+    if last.mode != safe_mode { return "recovered to {mode_name(last.mode)}" }
+  }
+
+  "last mode {mode_name(last.mode)}"
 }
 
 // A pass is known by its frames, whatever its files are called and whichever comes first. Sent
@@ -136,6 +159,21 @@ fn modes_section(frames: [Frame]) -> Text {
     "{time_text(period.first_time)} to {time_text(period.last_time)}",
     mode_name(period.mode),
   ]))
+}
+
+fn before_section(before: BeforePass, frames: [Frame]) -> Text {
+  mode = if before.stay is some(stay) {
+    "safe since {time_text(stay.since)}"
+  } else {
+    mode_name(before.last_heard.mode)
+  }
+
+  var flags: u8 = 0
+  for heard in frames { flags |= heard.flags }
+  section("Before this pass", [
+    ["Last heard", "{time_text(before.last_heard.time)}, {mode}"],
+    ["New flags", flags_text(flags & ~before.last_heard.flags)],
+  ])
 }
 
 fn section(title: Str, rows: [List<Text>]) -> Text {

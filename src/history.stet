@@ -1,9 +1,16 @@
 // Remembers the spacecraft between passes, so that each stay in safe mode has one alert.
 import ./alert
+import ./capture { Capture }
+import ./clock_reset
+import ./digest { BeforePass, EarlierStay }
 import ./frame { Frame }
 import ./letter { Letter }
+import ./pass { PassMail }
 import ./timeline { EntryId, SafeEntry }
 import ./track { Stay, Track, are_within_an_hour }
+
+// 2000-01-01T00:00:00Z. A clock that's behind this has been reset, and not set again.
+const earliest_time = 946_684_800
 
 pub type History {
   track: Track = Track {},
@@ -15,6 +22,29 @@ type AlertLetter = Letter where it.key.starts_with("alert-")
 data Alert { reported: Frame, letter: AlertLetter }
 
 pub fn History.new() -> History { History {} }
+
+// Records a run, and returns its mail. `written` is when the last of the captures was written.
+pub fn History.add_pass(edit self, captures: [Capture], written: Moment) -> PassMail {
+  if not has_frames(captures) { return pass.mail_for(captures, written) }
+
+  if not can_be_placed(captures) {
+    @track.add_break()
+    return pass.mail_for(captures, written)
+  }
+
+  heard = timeline.merge(captures)
+  alerts = @add_frames(heard)
+  PassMail { alerts, digest: digest_on(@track, captures, heard, written) }
+}
+
+pub fn has_frames(captures: [Capture]) -> Bool {
+  captures.any(capture => not capture.frames.is_empty())
+}
+
+fn can_be_placed(captures: [Capture]) -> Bool {
+  clock_reset.find(captures) is none
+    and captures.all(capture => capture.frames.all(heard => heard.time >= earliest_time))
+}
 
 // Records a run's frames and alerts, and returns the alerts.
 fn History.add_frames(edit self, heard: [Frame]) -> List<Letter> {
@@ -58,4 +88,17 @@ fn new_alert(before: Frame?, first: Frame) -> AlertLetter {
 
   id = EntryId { time: first.time, mode_before: before?.mode }
   alert.write(SafeEntry { id, flags: first.flags })
+}
+
+// `heard` is the captures' merged timeline, which has been added to the track.
+fn digest_on(track: Track, captures: [Capture], heard: [Frame], written: Moment) -> Letter {
+  first = track.frames.find(heard[0]) else panic("the run's frames are on the track")
+  last = track.frames.find(heard[heard.size - 1]) else panic("the run's frames are on the track")
+  stays = track.stays()
+  earlier = stays.first_where(stay => stay.first < first <= stay.last + 1).map(stay => {
+    EarlierStay { since: track.frames[stay.first].time, outlasts_pass: last <= stay.last }
+  })
+
+  before = track.joined_before(first).map(last_heard => BeforePass { last_heard, stay: earlier })
+  digest.write(captures, heard, stays.count(stay => first <= stay.first <= last), written, before)
 }
