@@ -1,4 +1,5 @@
 // Remembers the spacecraft between passes, so that each stay in safe mode has one alert.
+import bytes { Bytes }
 import ./alert
 import ./capture { Capture }
 import ./clock_reset
@@ -17,11 +18,15 @@ pub type History {
   alerts: Map<Frame, AlertLetter> = Map(),  // by the frame that each one reported
 }
 
+pub History is Bytes { is_saved = true }
+
 type AlertLetter = Letter where it.key.starts_with("alert-")
 
 data Alert { reported: Frame, letter: AlertLetter }
 
 pub fn History.new() -> History { History {} }
+
+pub fn History.is_empty(self) -> Bool { @track.frames.is_empty() }
 
 // Records a run, and returns its mail. `written` is when the last of the captures was written.
 pub fn History.add_pass(edit self, captures: [Capture], written: Moment) -> PassMail {

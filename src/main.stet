@@ -6,7 +6,7 @@ import settings
 import system
 import ./capture { Capture }
 import ./delivery { Email, Mailer, SentLog }
-import ./letter { Letter }
+import ./history_file
 import ./login { Login }
 import ./pass { PassMail }
 import ./relay { Encryption, Relay, Sender }
@@ -14,8 +14,8 @@ import ./sent_file { SentFile }
 
 // Decodes a pass's beacon frames, and mails the team its safe-mode alerts and then its digest.
 type Command =
-  | send(capture: CaptureFiles, SendOptions)  // mail the pass's alerts and digest
-  | preview(capture: CaptureFiles)            // print the pass's mail, and send nothing
+  | send(capture: CaptureFiles, SendOptions)        // mail the pass's alerts and digest
+  | preview(capture: CaptureFiles, PreviewOptions)  // print the pass's mail, and send nothing
 
 Command is cli.Cli
 
@@ -26,11 +26,22 @@ data SendOptions {
   from: Sender,                 // the sender
   to: Team,                     // a recipient
   sent_log: cli.File?,          // the record of what's been sent (default: sent-mail.log)
+  history: cli.File?,           // remember the spacecraft between passes in FILE
 }
 
 SendOptions is cli.Cli {
-  tls as "--tls", user as "--user NAME", from as "--from ADDRESS", to as "--to ADDRESS"
+  tls as "--tls",
+  user as "--user NAME",
+  from as "--from ADDRESS",
+  to as "--to ADDRESS",
+  history as "--history FILE"
 }
+
+data PreviewOptions {
+  history: cli.File?,  // use the history in FILE, and leave it unchanged
+}
+
+PreviewOptions is cli.Cli { history as "--history FILE" }
 
 type CaptureFiles = List<cli.File> where it.size > 0
 type Team = List<Email> where it.size > 0
@@ -49,11 +60,16 @@ claim before delivery.deliver(mail, team) {
 claim never uses Mailer.send except [delivery.deliver]
 
 spec fn is_mail_of(files: [cli.File], mail: PassMail) -> Bool {
-  any pass.mail_for(captures, _) returned made {
-    made == mail
-      and captures.size == files.size
-      and every i in 0..files.size { is_capture_of(files[i], captures[i]) }
-  }
+  (any pass.mail_for(captures, _) returned made {
+    made == mail and are_captures_of(files, captures)
+  })
+    or any history_file.record(_, captures, _) returned made {
+      made == mail and are_captures_of(files, captures)
+    }
+}
+
+spec fn are_captures_of(files: [cli.File], captures: [Capture]) -> Bool {
+  captures.size == files.size and every i in 0..files.size { is_capture_of(files[i], captures[i]) }
 }
 
 spec fn is_capture_of(file: cli.File, found: Capture) -> Bool {
@@ -71,8 +87,9 @@ spec fn is_team_of(addresses: [Email], team: [Email]) -> Bool {
     }
 }
 
-fn read_pass(files: [cli.File]) -> PassMail {
-  claim if succeeds { is_mail_of(files, result) and pass.has_distinct_keys(result) }
+// Returns the captures, and when the last of them was written.
+fn read_pass(files: [cli.File]) -> (List<Capture>, Moment) {
+  claim if succeeds { are_captures_of(files, result.0) }
 
   var captures = List<Capture>()
   for at, file in files {
@@ -83,7 +100,7 @@ fn read_pass(files: [cli.File]) -> PassMail {
   }
 
   written = files.map(file => time_written(file)).max() else panic("a pass has a file")
-  pass.mail_for(captures, written)
+  (captures, written)
 }
 
 fn read_capture(file: cli.File) -> Capture {
@@ -99,12 +116,48 @@ fn time_written(file: cli.File) -> Moment {
   if stat is some(found) and found.kind is :file { found.modified.moment() } else { Clock.now() }
 }
 
-fn print_letter(letter: Letter) { Console.print("Subject: {letter.subject}\n\n{letter.body}") }
+// Calls `use` with the history's path, and says what's wrong if the file can't be the history.
+fn with_history(
+  file: cli.File,
+  captures: [cli.File],
+  use: fn(Path) -> PassMail fails Failure | io.Error | history_file.NotAHistory,
+) -> PassMail {
+  {
+    if captures.any(other => io.is_same_file(other.path(), file.path())) {
+      fail Failure.not_started("the history can't be one of the capture files")
+    }
 
-fn preview(files: [cli.File]) {
-  mail = read_pass(files)
-  for alert in mail.alerts { print_letter(alert) }
-  print_letter(mail.digest)
+    use(file.path())
+  } catch e {
+    fail match e {
+      Failure(failure) => failure
+      io.Error(reason) => Failure.not_started("can't open the history: {reason}")
+      history_file.NotAHistory(_) => Failure.not_started("\"{file.text()}\" isn't a history")
+    }
+  }
+}
+
+fn print_mail(mail: PassMail) {
+  for letter in mail.alerts + [mail.digest] {
+    Console.print("Subject: {letter.subject}\n\n{letter.body}")
+  }
+}
+
+fn preview(files: [cli.File], options: PreviewOptions) {
+  claim never uses files except [files.read]
+
+  (captures, written) = read_pass(files)
+  named = options.history else return print_mail(pass.mail_for(captures, written))
+  mail = with_history(
+    named,
+    files,
+    path => history_file.preview(path, captures, written),
+  ) catch failure {
+    print_mail(pass.mail_for(captures, written))
+    fail failure
+  }
+
+  print_mail(mail)
 }
 
 fn without_repeats(addresses: [Email]) -> List<Email> {
@@ -129,8 +182,33 @@ fn read_login(options: SendOptions) -> Login? {
   credentials
 }
 
+fn sent_log_path(named: cli.File?) -> Path { named?.path() else "sent-mail.log" }
+
+// Makes the pass's mail, and records the run if there's a history.
+fn prepare_mail(files: [cli.File], options: SendOptions) -> PassMail {
+  claim if succeeds { is_mail_of(files, result) and pass.has_distinct_keys(result) }
+
+  (captures, written) = read_pass(files)
+  named = options.history else return pass.mail_for(captures, written)
+  with_history(named, files, path => {
+    if is_same_place(path, sent_log_path(options.sent_log)) {
+      fail Failure.not_started("the history can't be the sent log")
+    }
+
+    history_file.record(path, captures, written)
+  }) catch failure {
+    print_subjects(pass.mail_for(captures, written))
+    fail failure
+  }
+}
+
+// Unlike `io.is_same_file` alone, this can tell before the file has been made.
+fn is_same_place(first: Path, second: Path) -> Bool {
+  io.is_same_file(first, second) or (io.is_within(first, second) and io.is_within(second, first))
+}
+
 fn open_sent_log(named: cli.File?, captures: [cli.File]) -> SentFile {
-  path: Path = named?.path() else "sent-mail.log"
+  path = sent_log_path(named)
   if captures.any(file => io.is_same_file(file.path(), path)) {
     fail Failure.not_started("the sent log can't be one of the capture files")
   }
@@ -147,6 +225,10 @@ fn print_progress(lines: Str) {
   }
 }
 
+fn print_subjects(mail: PassMail) {
+  print_progress((mail.alerts + [mail.digest]).map(letter => letter.subject).join("\n"))
+}
+
 fn send(files: [cli.File], options: SendOptions) {
   // It succeeds only if the whole team has all the mail.
   claim if succeeds {
@@ -155,21 +237,22 @@ fn send(files: [cli.File], options: SendOptions) {
     }
   }
 
-  // Only the login, a capture file or the sent log can keep the mail from reaching `deliver`.
+  // Only the login, a capture file, the history or the sent log can keep the mail from reaching
+  // `deliver`.
   claim read_login called
-  claim after read_login(_) returned _ { read_pass called }
-  claim after read_pass(_) returned _ { open_sent_log called }
+  claim after read_login(_) returned _ { prepare_mail called }
+  claim after prepare_mail(_, _) returned _ { open_sent_log called }
   claim after open_sent_log(_, _) returned _ { delivery.deliver called }
 
   // Any other way to print ends the program if its output is closed.
   claim never uses Stdout except [io.write_stdout]
 
   credentials = read_login(options)
-  mail = read_pass(files)
+  mail = prepare_mail(files, options)
   team = without_repeats(options.to)
 
   // The operator learns of safe mode here even if the relay turns out to be down.
-  print_progress((mail.alerts + [mail.digest]).map(letter => letter.subject).join("\n"))
+  print_subjects(mail)
 
   var log = open_sent_log(options.sent_log, files) catch io.Error(e) {
     fail Failure.not_started("can't open the sent log: {e}")
@@ -196,7 +279,7 @@ fn send(files: [cli.File], options: SendOptions) {
 fn run(command: Command) {
   match command {
     :send(files, options) => send(files, options)
-    :preview(files) => preview(files)
+    :preview(files, options) => preview(files, options)
   }
 }
 

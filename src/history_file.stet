@@ -1,0 +1,65 @@
+// Keeps the history in a file, which has a line of text that says what it is, the history's bytes
+// and their CRC-32. It's only ever replaced whole, so a crash leaves the old file or the new one.
+import bytes
+import crc
+import io
+import ./capture { Capture }
+import ./history { History }
+import ./pass { PassMail }
+
+const first_line = "beacon-mail history\n"
+const checksum_size = 4
+
+pub data NotAHistory {}
+
+// Returns the mail that `record` would, and writes nothing.
+pub fn preview(path: Path, captures: [Capture], written: Moment) -> PassMail {
+  claim never uses files except [files.read]
+
+  refuse_special_file(path)
+  saved = io.read(path) catch io.Error { reason: :missing, .. } { [] }
+  var known = decode(saved)
+  known.add_pass(captures, written)
+}
+
+// Adds a run to the history while other runs wait, and returns its mail.
+pub fn record(path: Path, captures: [Capture], written: Moment) -> PassMail {
+  if not history.has_frames(captures) { return preview(path, captures, written) }
+
+  refuse_special_file(path)
+  var mail: PassMail? = none
+  io.update(path, saved => {
+    var known = decode(saved else [])
+    mail = known.add_pass(captures, written)
+    encode(known)
+  }) catch io.Error(e) {
+    // If the file can still be read, then only writing failed, which mustn't hold up the alerts.
+    unrecorded = preview(path, captures, written)
+    io.print_error("beacon-mail: warning: this run may be missing from the history: {e}")
+    return unrecorded
+  }
+
+  mail else panic("the update has made the mail")
+}
+
+// Reading a pipe or a device might never end.
+fn refuse_special_file(path: Path) {
+  if io.stat(path) is some(found) and found.kind is not :file { fail NotAHistory {} }
+}
+
+fn encode(known: History) -> List<u8> {
+  if known.is_empty() { return [] }
+
+  contents = bytes.encode(known)
+  concat([first_line, contents, crc.crc32(0, contents).be_bytes()])
+}
+
+fn decode(saved: [u8]) -> History {
+  if saved.is_empty() { return History() }
+
+  rest = saved.strip_prefix(first_line) else fail NotAHistory {}
+  contents = rest.slice(0, rest.size - checksum_size) else fail NotAHistory {}
+  if rest.be32(contents.size) != crc.crc32(0, contents) { fail NotAHistory {} }
+
+  bytes.try_decode<History>(contents) else fail NotAHistory {}
+}

@@ -1,0 +1,223 @@
+// These tests run the real main with --history, on a simulated machine.
+import server/scenarios {
+  CommandResult, checkpoint, mail_relay_address, read_file, run_command, set_peer, write_file,
+}
+import ./frame { Frame, Mode }
+import ./main
+import ./samples { beacon_at, boot, file_of, nominal, payload, safe, start_time }
+
+fn on_machine(scene: fn()) {
+  scenarios.run(main.main, autostart: false, files: [("north.cap", "")], scene)
+}
+
+fn send_command(more: Str = "--history past") -> Text {
+  relay = mail_relay_address("smtp")
+  "send north.cap --relay {relay} --from ops@example.com --to ann@example.com {more}".trim()
+}
+
+const silent_preview = """
+  Subject: Pass digest: no valid frames
+
+  No valid frame was received.
+
+  Stations
+    north.cap  0 valid, 0 failed checksum
+
+
+  """
+
+test "preview takes a missing history as empty, and doesn't make it" with scenarios {
+  on_machine(() => {
+    expect run_command("preview north.cap --history past")
+      == CommandResult { stdout: silent_preview }
+    expect read_file("past") is none
+  })
+}
+
+test "preview refuses a file that isn't a history, and still prints the mail" with scenarios {
+  on_machine(() => {
+    write_file("notes.txt", "Pass 412: nothing heard\n")
+    expect run_command("preview north.cap --history notes.txt") == CommandResult {
+      exit_code: 2,
+      stdout: silent_preview,
+      stderr: "beacon-mail: \"notes.txt\" isn't a history\n",
+    }
+
+    expect read_file("notes.txt") == "Pass 412: nothing heard\n"
+  })
+}
+
+test "the history can't be the sent log, even before there is one" with scenarios {
+  on_machine(() => {
+    expect run_command(send_command("--history ./sent-mail.log")) == CommandResult {
+      exit_code: 2,
+      stdout: "Pass digest: no valid frames\n",
+      stderr: "beacon-mail: the history can't be the sent log\n",
+    }
+
+    expect read_file("sent-mail.log") is none
+  })
+}
+
+test "an empty file is an empty history" with scenarios {
+  on_machine(() => {
+    write_file("past", "")
+    command = send_command()
+    set_peer("smtp", :down)
+    run = run_command(command)
+    expect (run.exit_code, run.stdout) == (1, "Pass digest: no valid frames\n")
+    expect run.stderr.contains("relay")
+    expect read_file("past") == ""
+  })
+}
+
+fn at(seconds: u32, counter: Int, mode: Mode, flags: u8 = 0) -> Frame {
+  Frame { ..beacon_at(start_time + seconds, counter, mode), flags }
+}
+
+data Mail { subject: Text, body: Text }
+data Outcome { printed: List<Text>, ann: List<Mail>, bo: List<Mail> }
+
+// Sends a pass, and expects that to succeed.
+fn send(frames: [Frame], more: Str = "--history past") -> Outcome {
+  write_file("north.cap", file_of(frames))
+  (command, since) = (send_command(more), checkpoint())
+  run = run_command(command)
+  expect (run.exit_code, run.stderr) == (0, "")
+
+  lines = run.stdout.lines()
+  Outcome {
+    printed: lines[..lines.size - 1].map(line => copy line),
+    ann: since.outgoing_calls("MAIL ann@example.com").map(call => mail_in(call)),
+    bo: since.outgoing_calls("MAIL bo@example.com").map(call => mail_in(call)),
+  }
+}
+
+fn mail_in(call: scenarios.OutgoingCall) -> Mail {
+  Mail { subject: call.header("subject"), body: call.body.replace("\r\n", "\n") }
+}
+
+// What the pass's mail is without a history.
+fn mail_alone(frames: [Frame]) -> List<Mail> {
+  mail = pass.mail_for([samples.heard("north.cap", frames)], Moment.epoch())
+  (mail.alerts + [mail.digest]).map(letter => Mail { subject: letter.subject, body: letter.body })
+}
+
+fn subjects_of(mails: [Mail]) -> List<Text> { mails.map(mail => mail.subject) }
+
+test "a long stay has one alert, even if the relay was down when it began" with scenarios {
+  on_machine(() => {
+    write_file("north.cap", file_of([at(0, 1, nominal), at(10, 2, safe, 0x01)]))
+    command = send_command()
+    set_peer("smtp", :down)
+    expect run_command(command).exit_code == 1
+
+    set_peer("smtp", :ok)
+    second = send([at(5700, 571, safe, 0x01), at(5710, 572, safe, 0x05)])
+    expect subjects_of(second.ann) == [
+      "SAFE MODE entered at 2027-01-07T00:00:10Z",
+      "Pass digest 2027-01-07T01:35:00Z: 0 safe-mode entries, still safe since 2027-01-07T00:00:10Z",
+    ]
+    expect second.ann[0].body.contains(
+      "Mode before:     nominal\nFlags set:       low battery (0x01)\n"
+    )
+    expect second.ann[1].body.ends_with("""
+      Mode history
+        2027-01-07T01:35:00Z to 2027-01-07T01:35:10Z  safe
+
+      Before this pass
+        Last heard  2027-01-07T00:00:10Z, safe since 2027-01-07T00:00:10Z
+        New flags   too cold (0x04)
+
+      """)
+
+    third = send([at(11_400, 1141, nominal)], "--history past --to bo@example.com")
+    expect third.printed == [
+      "SAFE MODE entered at 2027-01-07T00:00:10Z",
+      "Pass digest 2027-01-07T03:10:00Z: 0 safe-mode entries, recovered to nominal",
+    ]
+    expect subjects_of(third.ann) == third.printed[1..]
+    expect third.bo == [second.ann[0], third.ann[0]]
+    expect third.ann[0].body.ends_with("""
+      Before this pass
+        Last heard  2027-01-07T01:35:10Z, safe since 2027-01-07T00:00:10Z
+        New flags   none (0x00)
+
+      """)
+  })
+}
+
+test "files that come late repeat no alert, and lose none" with scenarios {
+  on_machine(() => {
+    runs: List<List<Frame>> = [
+      [at(20, 3, safe), at(30, 4, safe), at(60, 7, safe)],
+      [at(0, 1, nominal), at(10, 2, safe), at(20, 3, safe)],
+      [at(40, 5, nominal)],
+    ]
+    first = send(runs[0]).ann
+    expect first == mail_alone(runs[0])
+    expect first[0].subject == "SAFE MODE already entered by 2027-01-07T00:00:20Z"
+
+    second = send(runs[1]).ann
+    expect second == mail_alone(runs[1])[1..]
+    expect second[0].subject
+      == "Pass digest 2027-01-07T00:00:00Z: 1 safe-mode entry, last mode safe"
+
+    third = send(runs[2]).ann
+    expect subjects_of(third) == [
+      "SAFE MODE entered at 2027-01-07T00:01:00Z",
+      "Pass digest 2027-01-07T00:00:40Z: 0 safe-mode entries, recovered to nominal",
+    ]
+    expect third[0].body.contains("Mode before:     nominal\n")
+    expect third[1].body.contains(
+      "Last heard  2027-01-07T00:00:30Z, safe since 2027-01-07T00:00:10Z\n"
+    )
+
+    for frames in runs { expect send(frames).ann == [] }
+  })
+}
+
+fn mail_after_payload(next: Frame) -> List<Mail> {
+  _ = send([at(0, 1, payload)])
+  mails = send([next]).ann
+  expect mails.size == 2 and mails[1].subject.ends_with("1 safe-mode entry, last mode safe")
+  mails
+}
+
+test "an entry up to a day after the last pass says what was last heard" with scenarios {
+  on_machine(() => {
+    mails = mail_after_payload(at(86_400, 2, safe))
+    expect mails[0].subject == "SAFE MODE already entered by 2027-01-08T00:00:00Z"
+    expect mails[0].body.contains("Mode before:     payload, last heard at 2027-01-07T00:00:00Z\n")
+    expect mails[1].body.contains("Last heard  2027-01-07T00:00:00Z, payload\n")
+    expect send([at(86_400, 2, safe)], "").ann == []
+  })
+}
+
+test "an entry that isn't joined to the last pass gets the usual mail" with scenarios {
+  next = each(at(86_401, 2, safe), at(86_400, 1, safe))
+  on_machine(() => { expect mail_after_payload(next) == mail_alone([next]) })
+}
+
+test "an entry up to an hour after the last pass has its mode before" with scenarios {
+  on_machine(() => {
+    mails = mail_after_payload(at(3600, 1, safe))
+    expect mails[0].subject == "SAFE MODE entered at 2027-01-07T01:00:00Z"
+    expect mails[0].body.contains("Mode before:     payload\n")
+  })
+}
+
+test "a reset between two passes in safe mode makes them two stays" with scenarios {
+  on_machine(() => {
+    first = send([at(0, 1, safe)])
+    expect first.ann == mail_alone([at(0, 1, safe)])
+
+    after_reset = [beacon_at(0, 0, boot), beacon_at(10, 1, nominal)]
+    expect send(after_reset).ann == mail_alone(after_reset)
+
+    third = send([at(11_400, 600, safe)])
+    expect third.ann == mail_alone([at(11_400, 600, safe)])
+    expect third.ann[0].subject == "SAFE MODE already entered by 2027-01-07T03:10:00Z"
+    expect third.printed == first.printed[..1] + subjects_of(third.ann)
+  })
+}
