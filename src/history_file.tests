@@ -1,6 +1,7 @@
 // These tests run the real main with --history, on a simulated machine.
 import server/scenarios {
-  CommandResult, checkpoint, mail_relay_address, read_file, run_command, set_peer, write_file,
+  CommandResult, checkpoint, mail_relay_address, read_file, read_file_bytes, run_command,
+  set_disk_fault, set_peer, write_file,
 }
 import ./frame { Frame, Mode }
 import ./main
@@ -219,5 +220,92 @@ test "a reset between two passes in safe mode makes them two stays" with scenari
     expect third.ann == mail_alone([at(11_400, 600, safe)])
     expect third.ann[0].subject == "SAFE MODE already entered by 2027-01-07T03:10:00Z"
     expect third.printed == first.printed[..1] + subjects_of(third.ann)
+  })
+}
+
+fn entry() -> List<Frame> { [at(0, 1, nominal), at(10, 2, safe)] }
+
+// Expects both commands to print what they would without a history, and to change nothing.
+fn check_refused(name: Str) {
+  (command, since, before) = (send_command("--history {name}"), checkpoint(), read_file_bytes(name))
+  sending = run_command(command)
+  expect sending.stdout == "{subjects_of(mail_alone(entry())).join("\n")}\n"
+  previewing = run_command("preview north.cap --history {name}")
+  expect previewing.stdout == run_command("preview north.cap").stdout
+  for run in [sending, previewing] { expect run.exit_code == 2 and run.stderr.contains("history") }
+
+  expect since.outgoing_calls("MAIL") == []
+  expect read_file_bytes(name) == before
+}
+
+test "a capture, a sent log, a folder or a device is refused as the history" with scenarios {
+  on_machine(() => {
+    _ = send(entry(), "--sent-log old.log")
+    write_file("old.cap", file_of([at(0, 1, nominal)]))
+    write_file("folder/file", "")
+    check_refused(each("./north.cap", "old.cap", "old.log", "folder", "old.cap/past", "/dev/null"))
+  })
+}
+
+test "any other file is refused as the history" (first: u8, rest: List<u8>) with scenarios {
+  on_machine(() => {
+    write_file("north.cap", file_of(entry()))
+    write_file("past", concat([each("", first_line), [first], rest]))
+    check_refused("past")
+  })
+}
+
+test "a history with any byte changed, or that's cut short or added to, is refused" {
+  var known = History()
+  _ = known.add_pass([samples.heard("north", entry())], Moment.epoch())
+  saved = encode(known)
+  expect decode(saved) == known
+  expect decode(saved + [0]) fails NotAHistory {}
+  for position in 0..saved.size {
+    var damaged = copy saved
+    damaged[position] ^= 0x01
+    expect decode(damaged) fails NotAHistory {}
+    if position > 0 { expect decode(saved[..position]) fails NotAHistory {} }
+  }
+}
+
+test "an empty capture of the run is refused as the history" with scenarios {
+  on_machine(() => {
+    for command in [send_command("--history north.cap"), "preview north.cap --history north.cap"] {
+      run = run_command(command)
+      expect (run.exit_code, run.stderr)
+        == (2, "beacon-mail: the history can't be one of the capture files\n")
+    }
+  })
+}
+
+test "a history is refused as the sent log" with scenarios {
+  on_machine(() => {
+    _ = send(entry())
+    before = read_file_bytes("past")
+    expect run_command(send_command("--sent-log past")).exit_code == 2
+    expect read_file_bytes("past") == before
+  })
+}
+
+test "a run with no valid frame makes no history" with scenarios {
+  on_machine(() => {
+    expect send([]).printed == ["Pass digest: no valid frames"]
+    expect read_file("past") is none
+  })
+}
+
+test "if only writing the history fails, send warns and carries on" with scenarios {
+  on_machine(() => {
+    _ = send(entry())
+    write_file("north.cap", file_of([at(5700, 571, safe)]))
+    (command, since, before) = (send_command(), checkpoint(), read_file_bytes("past"))
+    set_disk_fault(:full)
+    run = run_command(command)
+    expect run.exit_code == 0
+    expect run.stderr.contains("warning: this run may be missing from the history")
+    [digest] = since.outgoing_calls("MAIL") else panic("only the digest is new")
+    expect digest.header("subject").ends_with("still safe since 2027-01-07T00:00:10Z")
+    expect read_file_bytes("past") == before
   })
 }

@@ -1,5 +1,6 @@
 // The command line: reads a pass's capture files, and sends or prints its mail.
 import cli
+import file_details
 import io
 import printf
 import settings
@@ -191,7 +192,11 @@ fn prepare_mail(files: [cli.File], options: SendOptions) -> PassMail {
   (captures, written) = read_pass(files)
   named = options.history else return pass.mail_for(captures, written)
   with_history(named, files, path => {
-    if is_same_place(path, sent_log_path(options.sent_log)) {
+    is_log = is_same_place(path, sent_log_path(options.sent_log)) catch e {
+      fail Failure.not_started("can't open the history or the sent log: {e}")
+    }
+
+    if is_log {
       fail Failure.not_started("the history can't be the sent log")
     }
 
@@ -202,9 +207,12 @@ fn prepare_mail(files: [cli.File], options: SendOptions) -> PassMail {
   }
 }
 
-// Unlike `io.is_same_file` alone, this can tell before the file has been made.
+// Unlike `io.is_same_file` alone, this can tell before the file has been made, even through a link.
 fn is_same_place(first: Path, second: Path) -> Bool {
-  io.is_same_file(first, second) or (io.is_within(first, second) and io.is_within(second, first))
+  if io.is_same_file(first, second) { return true }
+
+  (one, other) = (file_details.resolve_link(first), file_details.resolve_link(second))
+  io.is_within(one, other) and io.is_within(other, one)
 }
 
 fn open_sent_log(named: cli.File?, captures: [cli.File]) -> SentFile {

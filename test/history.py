@@ -1,0 +1,52 @@
+#!/usr/bin/env python3
+"""Tries --history on a real disk, with links, a pipe and a folder that's missing."""
+import os
+
+from beacons import NOMINAL, SAFE, beacon, run, write_capture
+from fake_relay import Relay
+
+ANN = "ann@example.com"
+relay = Relay("off")
+write_capture("north.cap", [beacon(1, NOMINAL), beacon(2, SAFE)])
+
+
+def send(options):
+    return run(
+        f"send north.cap --relay {relay.address} --tls off --from ops@example.com --to {ANN} {options}"
+    )
+
+
+def expect_refusal(options, message):
+    result = send(options)
+    assert (result.returncode, result.stderr) == (2, f"beacon-mail: {message}\n"), result
+    assert relay.mails == []
+
+
+# A link can't make the sent log the history, whether or not the file is there yet.
+os.symlink("team.log", "link")
+expect_refusal("--history link --sent-log team.log", "the history can't be the sent log")
+expect_refusal("--history team.log --sent-log link", "the history can't be the sent log")
+assert not os.path.exists("team.log")
+open("team.log", "w").close()
+os.link("team.log", "twin")
+for name in ["link", "twin"]:
+    expect_refusal(f"--history {name} --sent-log team.log", "the history can't be the sent log")
+assert os.path.getsize("team.log") == 0
+
+os.mkfifo("pipe")
+expect_refusal("--history pipe", '"pipe" isn\'t a history')
+
+# A history that can't be made holds up no mail.
+result = send("--history missing/past")
+assert result.returncode == 0 and "missing from the history" in result.stderr, result
+assert len(relay.inbox(ANN)) == 2
+
+# A history may be behind a link, which stays one.
+os.mkdir("store")
+os.symlink("store/past", "past")
+for _ in range(2):
+    result = send("--history past")
+    assert (result.returncode, result.stderr) == (0, ""), result
+assert os.path.islink("past") and os.listdir("store") == ["past"]
+write_capture("north.cap", [beacon(570, SAFE)])
+assert "still safe since 2027-01-07T00:00:20Z" in run("preview north.cap --history past").stdout
