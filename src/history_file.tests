@@ -1,4 +1,5 @@
 // These tests run the real main with --history, on a simulated machine.
+import tasks
 import server/scenarios {
   CommandResult, checkpoint, mail_relay_address, read_file, read_file_bytes, run_command,
   set_disk_fault, set_peer, write_file,
@@ -308,4 +309,107 @@ test "if only writing the history fails, send warns and carries on" with scenari
     expect digest.header("subject").ends_with("still safe since 2027-01-07T00:00:10Z")
     expect read_file_bytes("past") == before
   })
+}
+
+test "two stations' runs at once give one alert, and both are recorded" with scenarios {
+  on_machine(() => {
+    write_file("north.cap", file_of(entry()))
+    write_file("south.cap", file_of([at(20, 3, safe)]))
+    (commands, since) = ([send_command(), send_command().replace("north", "south")], checkpoint())
+    codes = simulate(only: [], () => tasks.map_index(2, i => run_command(commands[i]).exit_code))
+    expect codes == [0, 0]
+
+    subjects = since.outgoing_calls("MAIL").map(call => call.header("subject"))
+    expect subjects.map(subject => subject.starts_with("SAFE MODE")) == [true, false, false]
+
+    write_file("south.cap", file_of([at(30, 4, safe)]))
+    expect run_command("preview south.cap --history past").stdout
+      .contains("Last heard  2027-01-07T00:00:20Z, safe since 2027-01-07T00:00:10Z\n")
+  })
+}
+
+test "runs take turns, wherever one of them is paused" with scenarios {
+  on_machine(() => {
+    write_file("north.cap", file_of(entry()))
+    write_file("south.cap", file_of([at(20, 3, safe)]))
+    write_file("next.cap", file_of([at(30, 4, safe)]))
+    (north, south) = (send_command(), send_command().replace("north", "south"))
+    set_peer("smtp", :down)
+    scenarios.check_concurrent(north, south, reads: ["preview next.cap --history past"])
+  })
+}
+
+test "whatever fails, the history isn't spoiled, and a second run completes the mail"
+    with scenarios {
+  on_machine(() => {
+    _ = send([at(0, 1, payload)])
+    write_file("north.cap", file_of([at(10, 2, safe)]))
+    (command, since) = (send_command(), checkpoint())
+    _ = simulate(() => run_command(command))
+    expect run_command(command).exit_code == 0
+
+    // A mailbox hides a second copy, which has the same Message-ID.
+    var shown = Map<Text, Text>()
+    for call in since.outgoing_calls("MAIL") {
+      shown[call.header("message-id")] = call.header("subject")
+    }
+
+    expect shown.values() == [
+      "SAFE MODE entered at 2027-01-07T00:00:10Z",
+      "Pass digest 2027-01-07T00:00:10Z: 1 safe-mode entry, last mode safe",
+    ]
+
+    scenarios.power_loss()
+    expect subjects_of(send([at(20, 3, safe)]).ann) == [
+      "Pass digest 2027-01-07T00:00:20Z: 0 safe-mode entries, still safe since 2027-01-07T00:00:10Z",
+    ]
+  })
+}
+
+type Trouble = no_trouble | relay_down | disk_full | reset_before
+data Attempt { hears: [Bool; 8], includes_bo: Bool, trouble: Trouble }
+type Attempts = List<Attempt> where it.size <= 5
+
+test "whoever gets a digest has an alert for every stay that its pass heard" (
+  is_safe: [Bool; 8],
+  attempts: Attempts,
+) with scenarios {
+  sent = List.filled_by(8, i => at(u32(i * 2000), i, if is_safe[i] { safe } else { nominal }))
+  on_machine(() => {
+    (start, unplaced) = (checkpoint(), [beacon_at(0, 0, boot)])
+    var recorded = List<Frame>()
+    write_file("sent-mail.log", "")
+    for attempt in attempts {
+      if attempt.trouble is :reset_before { _ = send(unplaced) }
+      own = sent.filter(next => attempt.hears[next.counter])
+      write_file("north.cap", file_of(own))
+      more = if attempt.includes_bo { "--to bo@example.com" } else { "" }
+      (command, since) = (send_command("--history past {more}"), checkpoint())
+      set_peer("smtp", if attempt.trouble is :relay_down { :down } else { :ok }, optional: true)
+      set_disk_fault(if attempt.trouble is :disk_full { :full } else { :ok }, optional: true)
+      expect run_command(command).exit_code != 2
+      set_peer("smtp", :ok)
+      set_disk_fault(:ok)
+
+      recoveries = (recorded + own).filter(next => next.mode != safe)
+      if attempt.trouble is not :disk_full { recorded.extend(own) }
+      for inbox in ["MAIL ann@example.com", "MAIL bo@example.com"] {
+        latest = since.outgoing_calls(inbox).map(call => call.header("subject"))
+        digest_at = latest.find_where(subject => subject.starts_with("Pass digest")) else continue
+        expect digest_at == latest.size - 1
+
+        subjects = start.outgoing_calls(inbox).map(call => call.header("subject"))
+        for heard in own.filter(next => next.mode == safe) {
+          expect sent.any(reported => {
+            subjects.any(subject => is_alert_for(subject, reported))
+              and not recoveries.any(other => min(reported, heard) < other < max(reported, heard))
+          })
+        }
+      }
+    }
+  })
+}
+
+fn is_alert_for(subject: Str, reported: Frame) -> Bool {
+  subject.starts_with("SAFE MODE") and subject.ends_with(frame.time_text(reported.time))
 }
