@@ -37,3 +37,16 @@ result = run(
 assert result.returncode == 0, result.stderr
 inbox = relay.inbox("ann@example.com")
 assert len(inbox) == len(set(inbox)) == 501 and inbox[-1].startswith("Pass digest")
+
+# With a history, the first run records it all, and the next pass is placed after it.
+result = run(
+    f"send north.cap south.cap --relay {relay.address} --tls off"
+    " --from ops@example.com --to ann@example.com --history past"
+)
+assert (result.returncode, result.stderr) == (0, ""), result.stderr
+assert relay.inbox("ann@example.com") == inbox
+write_capture("next.cap", [beacon(500_570, SAFE)])
+result = run("preview next.cap --history past")
+assert result.returncode == 0, result.stderr
+assert result.stdout.count("Subject: SAFE MODE") == 1
+assert "0 safe-mode entries, still safe since 2027-03-05T20:51:40Z\n" in result.stdout
