@@ -15,6 +15,9 @@ pub data NotAHistory {}
 // Returns the mail that `record` would, and writes nothing.
 pub fn preview(path: Path, captures: [Capture], written: Moment) -> PassMail {
   claim never uses files except [files.read]
+  claim if succeeds {
+    is_mail_of(captures, result) and pass.has_distinct_keys(result)
+  }
 
   refuse_special_file(path)
   saved = io.read(path) catch io.Error { reason: :missing, .. } { [] }
@@ -24,6 +27,11 @@ pub fn preview(path: Path, captures: [Capture], written: Moment) -> PassMail {
 
 // Adds a run to the history while other runs wait, and returns its mail.
 pub fn record(path: Path, captures: [Capture], written: Moment) -> PassMail {
+  claim never uses files except [files.read, io.update]
+  claim if succeeds {
+    is_mail_of(captures, result) and pass.has_distinct_keys(result)
+  }
+
   if not history.has_frames(captures) { return preview(path, captures, written) }
 
   refuse_special_file(path)
@@ -40,6 +48,10 @@ pub fn record(path: Path, captures: [Capture], written: Moment) -> PassMail {
   }
 
   mail else panic("the update has made the mail")
+}
+
+spec fn is_mail_of(captures: [Capture], mail: PassMail) -> Bool {
+  any History.add_pass(_, added, _) returned made { added == captures and made == mail }
 }
 
 // Reading a pipe or a device might never end.

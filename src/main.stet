@@ -8,6 +8,7 @@ import system
 import ./capture { Capture }
 import ./delivery { Email, Mailer, SentLog }
 import ./history_file
+import ./letter { Letter }
 import ./login { Login }
 import ./pass { PassMail }
 import ./relay { Encryption, Relay, Sender }
@@ -138,10 +139,11 @@ fn with_history(
   }
 }
 
+fn print_letter(letter: Letter) { Console.print("Subject: {letter.subject}\n\n{letter.body}") }
+
 fn print_mail(mail: PassMail) {
-  for letter in mail.alerts + [mail.digest] {
-    Console.print("Subject: {letter.subject}\n\n{letter.body}")
-  }
+  for alert in mail.alerts { print_letter(alert) }
+  print_letter(mail.digest)
 }
 
 fn preview(files: [cli.File], options: PreviewOptions) {
@@ -188,6 +190,11 @@ fn sent_log_path(named: cli.File?) -> Path { named?.path() else "sent-mail.log" 
 // Makes the pass's mail, and records the run if there's a history.
 fn prepare_mail(files: [cli.File], options: SendOptions) -> PassMail {
   claim if succeeds { is_mail_of(files, result) and pass.has_distinct_keys(result) }
+
+  // Without a history, nothing is recorded, and only reading the captures can fail.
+  claim if options.history is none {
+    history_file.record never called and (succeeds or read_pass failed _)
+  }
 
   (captures, written) = read_pass(files)
   named = options.history else return pass.mail_for(captures, written)
@@ -257,6 +264,7 @@ fn send(files: [cli.File], options: SendOptions) {
 
   credentials = read_login(options)
   mail = prepare_mail(files, options)
+  prove pass.has_distinct_keys(mail)
   team = without_repeats(options.to)
 
   // The operator learns of safe mode here even if the relay turns out to be down.
