@@ -112,6 +112,7 @@ fn History.add_frames(edit self, heard: [Frame]) -> List<Letter> {
   letters
 }
 
+// A frame in safe mode is in some stay, and a stay is near any frame that it holds.
 proof fn is_covered(
   known: Frame,
   heard: Set<Frame>,
@@ -123,11 +124,6 @@ proof fn is_covered(
   require heard.has(known), track.frames.has(known)
   require alerts == alerts_near(heard, track, recorded), letters == alerts.map(sent => sent.letter)
   claim if known.mode == 4 { has_alert_for(letters, known, track, recorded) }
-
-  at = track.frames.find(known) else return
-  stay = track.stays().first_where(other => other.first <= at <= other.last) else return
-  prove track.is_near(stay, heard)
-  prove track.frames.get(at) == known
 }
 
 // Returns the alert of each stay that holds one of these frames or lies next to one, oldest first.

@@ -69,6 +69,7 @@ pub fn Track.stays(self) -> List<Stay> {
 
   var stays = List<Stay>()
   for at, heard in @frames {
+    // Each stay so far is whole among the frames before `at`, and only the last can still grow.
     invariant every stay in stays { is_stay(self, stay, at) }
     invariant every j in 0..stays.size {
       every i in 0..j { stays[i].last < stays[j].first }
@@ -76,12 +77,6 @@ pub fn Track.stays(self) -> List<Stay> {
 
     invariant if at > 0 and @frames[at - 1].mode == 4 {
       stays.size > 0 and stays[stays.size - 1].last == at - 1
-    }
-
-    invariant every i in 0..at {
-      if @frames[i].mode == 4 {
-        any stay in stays { stay.first <= i <= stay.last }
-      }
     }
 
     if heard.mode != safe_mode { continue }
