@@ -2,7 +2,13 @@
 
 ## Open questions about the spec
 
-None.
+1. **Should two stays that begin in the same second, after the same mode, each get an alert?** They
+   share the older one's, since SPEC.md knows an entry by its time and mode before, and so does the
+   sent log. The digest's subject counts both.
+2. **Should a break go where the reset happened?** It goes after the history's latest frame, as the
+   ticket says. So if a pass with a reset is run late, or run again, the break ends the current stay
+   and can cause one more alert. And once a frame dated far ahead is recorded, every break goes
+   after it and ends no stay, until the history is started afresh.
 
 ## Rules that must always hold
 
@@ -79,7 +85,8 @@ README.md gives the clock resets for which the frames can't ensure the first two
 - A missing or empty file is an empty history. If the file can't be opened, isn't a history, or is
   the run's sent log or capture, the command prints what it would without the option, sends nothing
   and exits with 2. If only writing fails, as when the file's folder is missing, `send` warns and
-  carries on.
+  carries on. A history that's been damaged isn't one, and nor is a pipe or a device. `preview` has
+  no sent log, so it judges one only by what's in it.
 - A run with no valid frame records nothing. One with a clock reset, or any frame dated before 2000,
   records only a *break* after the history's latest frame, if any. Both get the mail that they would
   without a history.

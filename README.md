@@ -23,9 +23,40 @@ To send it, put the relay's password in the environment variable `RELAY_PASSWORD
 - `--sent-log` names the record of what's been sent, which is sent-mail.log in the current folder by
   default. With the same log, a second run sends only what's missing. A file that doesn't begin as
   a sent log does is refused, and left unchanged.
+- `--history` names a file in which to remember the spacecraft between passes (see below).
 
 `send` exits with 0 if everyone has been sent everything, 1 if some mail is still to send (so run it
 again), and 2 if a bad option or file stopped it before it sent anything.
+
+## Remembering earlier passes
+
+By itself, each run knows only its own captures. So a spacecraft that stays in safe mode causes an
+alert on every pass, and running each station's file separately can give two alerts for one entry.
+To get one alert for each *stay* in safe mode, give every run the same `--history FILE` and the same
+sent log.
+
+`send` records the run's valid frames and alerts there, even if the relay is down. `preview` takes
+the option too, and shows the same mail without writing anything. Passes and files may come in any
+order. Frames in safe mode are one stay if each is within an hour of the one before, or within a day
+with the counter going up. If the history has a frame that close before the pass, the digest ends:
+
+    Before this pass
+      Last heard  2027-01-07T00:00:10Z, safe since 2027-01-07T00:00:10Z
+      New flags   too cold (0x04)
+
+A missing or empty file is an empty history. One that can't be opened, isn't a history, or is the
+run's sent log or capture is refused and left unchanged. The command then prints what it would
+without the option, sends nothing and exits with 2. If only writing fails, `send` warns and carries
+on. The file grows by about 16 bytes a frame. It's replaced whole, so `send` has to be able to write
+in its folder. NOTES.md has the exact rules.
+
+The history has two limits:
+
+- **A recovery and a new entry that no recorded frame shows look like one stay,** so there's no new
+  alert. Only the digest's new flags may hint at it.
+- **A reset clock still alerts on each pass.** A run with a clock reset, or with any frame dated
+  before 2000, gets the mail that it would without a history. It records only a break after the
+  latest frame, which no stay crosses.
 
 ## Capture files
 
@@ -73,19 +104,28 @@ Proved for every input, with where each proof stops:
 - **The command.** `send` makes its mail from every capture named, and its team is each address
   named, once. After a valid command line, it exits with 0 only if the relay has accepted all the mail
   for all of them, or the sent log says that it did before. It goes on to deliver the mail unless
-  reading the login, reading the captures or opening the sent log fails, so output that's lost can't
-  stop it. That those three succeed on good input is only tested, and so is what `preview` prints.
+  reading the login, reading the captures, making the mail from a history or opening the sent log
+  fails, so output that's lost can't stop it. That those succeed on good input is only tested, and so
+  is what `preview` prints.
 - **Resets.** A reset is found exactly when a capture steps back by more than 3,600 seconds. It's
   the largest such step, and on a tie the one from the later time.
 - **Alerts.** The merged timeline has each frame that any station heard, once, and no others. Those
   that are nearer to the time after a reset come last, and otherwise they're in order of time and
-  then counter. A pass's mail has exactly one alert for each entry into safe mode in that timeline,
-  and no others. Those are the real entries only if that's the order in which the frames were sent
-  (see "Clock resets"). An alert's wording, and the alerts' order, are only tested.
-- **The digest.** It's made from all the captures, that timeline and the number of alerts. The
-  functions that work out a reading's range, the frames lost and the mode history are right. The
-  one that checks a capture's order notices whenever the timeline has two of its frames the other
-  way round. That their answers reach the right lines and warnings of the digest is only tested.
+  then counter. Without a history, a pass's mail has exactly one alert for each entry into safe mode
+  in that timeline, and no others. Those are the real entries only if that's the order in which the
+  frames were sent (see "Clock resets"). An alert's wording, and the alerts' order, are only tested.
+- **The digest.** Without a history, it's made from all the captures, that timeline and the number of
+  alerts. The functions that work out a reading's range, the frames lost and the mode history are
+  right. The one that checks a capture's order notices whenever the timeline has two of its frames
+  the other way round. That their answers reach the right lines and warnings of the digest is only
+  tested.
+- **The history.** The stays found are exactly the whole series of joined frames in safe mode. For
+  each one that a run hears, its mail has an alert with the same key as that stay's: the earliest
+  recorded in it, or else a new one for its first frame. No two of its letters share a key. A run
+  that can't be placed gets the mail that it would without a history, and adding a run drops no frame
+  or break. The function that picks the alerts takes just those of the stays in or next to the run.
+  That the mail has no others is only tested, and so are the recording of alerts and breaks, the
+  digest of a run that's placed, and everything about the file.
 - **Order.** The digest isn't sent to anyone until the relay has accepted every alert for them, or the
   sent log says that it did before.
 - **Nothing is left out.** Unless the relay can't be used or the run is interrupted, it's offered each
@@ -106,9 +146,10 @@ address with real TLS.
 Checked at run time: each sign-in first checks that the connection is encrypted.
 
 The compiler keeps the password's text inside src/login.stet, which only hands it to the SMTP
-sign-in. The encoded command then passes through src/relay.stet on its way to the connection.
+sign-in. The encoded command then passes through src/relay.stet on its way to the connection. It
+also checks that `preview` writes no file.
 
-Also only tested: the command line's parsing, refusing a file that isn't a sent log, two runs at
-once, and runs that meet a crash, a power cut, a full disk or a failing relay. The mail for generated
-passes is compared with a plain model in src/pass_model.tests. The scripts in test/ need Python 3
-and openssl.
+Also only tested: the command line's parsing, refusing a file that isn't a sent log or a history, two
+runs at once, and runs that meet a crash, a power cut, a full disk or a failing relay. The mail for
+generated passes is compared with a plain model in src/pass_model.tests, and for series of runs with
+one in src/history_model.tests. The scripts in test/ need Python 3 and openssl.
