@@ -146,8 +146,9 @@ address with real TLS.
 Checked at run time: each sign-in first checks that the connection is encrypted.
 
 The compiler keeps the password's text inside src/login.stet, which only hands it to the SMTP
-sign-in. The encoded command then passes through src/relay.stet on its way to the connection. It
-also checks that `preview` writes no file.
+sign-in. The encoded command then passes through src/relay.stet on its way to the connection.
+
+The compiler also checks that `preview` writes no file.
 
 Also only tested: the command line's parsing, refusing a file that isn't a sent log or a history, two
 runs at once, and runs that meet a crash, a power cut, a full disk or a failing relay. The mail for
