@@ -2,13 +2,9 @@
 
 ## Open questions about the spec
 
-1. **Should two stays that begin in the same second, after the same mode, each get an alert?** They
-   share the older one's, since SPEC.md knows an entry by its time and mode before, and so does the
-   sent log. The digest's subject counts both.
-2. **Should a break go where the reset happened?** It goes after the history's latest frame, as the
-   ticket says. So if a pass with a reset is run late, or run again, the break ends the current stay
-   and can cause one more alert. And once a frame dated far ahead is recorded, every break goes
-   after it and ends no stay, until the history is started afresh.
+1. **Should `--verbose` show a reply's text when there's a login?** The ticket asks for every command
+   and reply, but the password is never printed (rule 6), and a relay may repeat it in any reply. So
+   with `--user`, the credentials are hidden, and each line of a reply shows only its code.
 
 ## Rules that must always hold
 
@@ -25,6 +21,8 @@
 10. The history never costs anyone an alert. Whoever gets a digest has been sent one for every stay
     that its pass heard, whatever order the runs came in and whichever of them failed.
 11. Without `--history`, no run's mail depends on a history, and none is read or written.
+12. `--verbose` changes nothing that's sent, logged or recorded, and neither standard output nor the
+    exit code, even if standard error is closed or full. Without it, none of its lines are shown.
 
 README.md gives the clock resets for which the frames can't ensure the first two.
 
@@ -89,7 +87,8 @@ README.md gives the clock resets for which the frames can't ensure the first two
   no sent log, so it judges one only by what's in it.
 - A run with no valid frame records nothing. One with a clock reset, or any frame dated before 2000,
   records only a *break* after the history's latest frame, if any. Both get the mail that they would
-  without a history.
+  without a history. The break goes there even if the run is late or repeated, or that frame is
+  dated far ahead.
 - The recorded frames and the run's go on one timeline. Two neighbors are *joined* if no break lies
   between them, and they're at most 3,600 seconds apart, or at most 86,400 with the counter going
   up. A *stay* is a whole series of joined frames in safe mode.
@@ -99,7 +98,8 @@ README.md gives the clock resets for which the frames can't ensure the first two
   says "already entered by" and "MODE, last heard at TIME", and the sent log knows it as one whose
   mode before is unknown.
 - A run's alerts, oldest first, are those of each stay that holds one of its frames or lies next to
-  one, joined or not. Stays whose alerts have the same time and mode before share the oldest one's.
+  one, joined or not. Stays whose alerts have the same time and mode before share the oldest one's,
+  and the digest's subject counts each of them.
 - The digest describes the run's own captures, and the sent log knows it by them. Its subject counts
   the stays that begin from the run's first frame to its last.
 - If a frame is joined before the run's first, the digest ends with "Before this pass". That gives
@@ -107,3 +107,19 @@ README.md gives the clock resets for which the frames can't ensure the first two
 - If that frame is in safe mode, its mode reads "safe since" the time of its stay's first frame. The
   subject then ends "still safe since" that time if the run ends in that stay, or "recovered to" the
   last mode if it ends outside safe mode.
+
+### With `--verbose`
+
+- `send` shows each line on standard error as it happens, and each error or warning follows the lines
+  that led to it. A run that doesn't try to connect shows none.
+- `* connecting to HOST:PORT` comes before each attempt, `* encrypted` once the connection is secured,
+  and `* message: SUBJECT` in place of a mail's headers, text and final dot.
+- A command is shown after `> ` just before it's sent, even if sending it then fails.
+- Each line of a reply is shown after `< ` once it's whole, with control characters replaced as in a
+  refusal. It ends at LF or CR LF. If either side ends contact partway through one, the part that
+  came is shown, without a last CR.
+- With `--user`, `(hidden)` stands for the name and password, for all of a reply's line after its
+  code, and for the whole of a line that doesn't begin with a code.
+- The mail never waits for standard error. Lines that it has no room for, including errors and
+  warnings, are kept in order until it has. Once the run is over, they're dropped if it takes nothing
+  for 5 seconds.
