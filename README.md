@@ -50,13 +50,18 @@ without the option, sends nothing and exits with 2. If only writing fails, `send
 on. The file grows by about 16 bytes a frame. It's replaced whole, so `send` has to be able to write
 in its folder. NOTES.md has the exact rules.
 
-The history has two limits:
+The history has four limits:
 
 - **A recovery and a new entry that no recorded frame shows look like one stay,** so there's no new
   alert. Only the digest's new flags may hint at it.
 - **A reset clock still alerts on each pass.** A run with a clock reset, or with any frame dated
   before 2000, gets the mail that it would without a history. It records only a break after the
   latest frame, which no stay crosses.
+- **A pass with a reset that's run late or again can cause one more alert.** Its break goes after the
+  history's latest frame, and not where the reset happened, so it ends the current stay.
+- **A frame dated far ahead stops later breaks from ending a stay.** Once it's recorded, every break
+  goes after it, until the history is started afresh. So a new entry after a reset can be taken for
+  part of the stay before it.
 
 ## Capture files
 
