@@ -29,6 +29,7 @@ data SendOptions {
   to: Team,                     // a recipient
   sent_log: cli.File?,          // the record of what's been sent (default: sent-mail.log)
   history: cli.File?,           // remember the spacecraft between passes in FILE
+  verbose: Bool,                // show the conversation with the relay on standard error
 }
 
 SendOptions is cli.Cli {
@@ -279,6 +280,7 @@ fn send(files: [cli.File], options: SendOptions) {
     encryption: options.tls,
     login: credentials,
     sender: options.from,
+    is_verbose: options.verbose,
   }
 
   with Mailer = mailer, SentLog = edit log {

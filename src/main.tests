@@ -419,3 +419,72 @@ test "a file of one short line is a sent log only if that is blank or could star
     expect run_command(send_command("--sent-log log")).exit_code == if is_log { 0 } else { 2 }
   })
 }
+
+fn with_silent_pass(scene: fn()) {
+  files: [(Str, [u8])] = [("north", ""), ("south", ""), ("notes.txt", "Pass 412: nothing heard\n")]
+  scenarios.run(main, autostart: false, files: files, scene)
+}
+
+test "--verbose shows an attempt to connect that fails, and then the error" with scenarios {
+  options = each("--tls off", "--tls implicit --history past")
+  with_silent_pass(() => {
+    (command, relay) = (send_command(options), mail_relay_address("smtp"))
+    set_peer("smtp", :down)
+    (plain, run) = (run_command(command), run_command(command.replace("send", "send --verbose")))
+    expect run == CommandResult {
+      exit_code: 1,
+      stdout: "Pass digest: no valid frames\n",
+      stderr: "* connecting to {relay}\n{plain.stderr}",
+    }
+
+    expect plain.stderr.starts_with("beacon-mail: can't reach the relay: ")
+  })
+}
+
+test "--verbose shows nothing of a run that doesn't try to connect" with scenarios {
+  with_silent_pass(() => {
+    expect run_command(send_command("--tls off --sent-log notes.txt --verbose")) == CommandResult {
+      exit_code: 2,
+      stdout: "Pass digest: no valid frames\n",
+      stderr: "beacon-mail: \"notes.txt\" isn't a sent log\n",
+    }
+  })
+}
+
+test "preview doesn't take --verbose" with scenarios {
+  with_silent_pass(() => {
+    run = run_command("preview north --verbose")
+    expect (run.exit_code, run.stdout) == (2, "")
+    expect run.stderr.contains("verbose")
+  })
+}
+
+test "--verbose only adds its lines, whatever the relay does" with scenarios {
+  with_pass(() => {
+    (command, since) = (send_command(), checkpoint())
+    set_peer("smtp", each(:ok, :down, :stall, :drop, :status(451), :status(550)))
+    plain = run_command("{command} --sent-log plain.log --history plain.past")
+    (plain_inbox, later) = (inbox(since, "ann"), checkpoint())
+    run = run_command("{command} --sent-log verbose.log --history verbose.past --verbose")
+    expect (run.exit_code, run.stdout) == (plain.exit_code, plain.stdout)
+    expect inbox(later, "ann") == plain_inbox
+    expect read_file("verbose.log") == read_file("plain.log")
+    expect read_file_bytes("verbose.past") == read_file_bytes("plain.past")
+    expect run.stderr.starts_with("* connecting to ")
+    expect run.stderr.lines().filter(line => line[..2] is not "* " | "> " | "< ")
+      == plain.stderr.lines()
+  })
+}
+
+test "a warning about the sent log follows the conversation for its mail" with scenarios {
+  with_pass(() => {
+    write_file("sent-mail.log", "")
+    set_disk_fault(:full)
+    run = run_command(send_command("--verbose"))
+    for subject in subjects {
+      expect run.stderr.contains(
+        "> QUIT\nbeacon-mail: warning: another run may send \"{subject}\" again"
+      )
+    }
+  })
+}

@@ -9,6 +9,7 @@ import tls { Tls }
 import ./delivery { Email, Mailer, RelayError }
 import ./letter { Letter }
 import ./login { Login }
+import ./transcript { Detail, Transcript }
 
 const reply_timeout = 1m
 
@@ -25,7 +26,13 @@ fn has_host_name(sender: Str) -> Bool {
   smtp.Client.new(domain_of(sender), address, [address], smtp.Options {}) is not none
 }
 
-pub data Relay { address: settings.Peer, encryption: Encryption, login: Login?, sender: Sender }
+pub data Relay {
+  address: settings.Peer,
+  encryption: Encryption,
+  login: Login?,
+  sender: Sender,
+  is_verbose: Bool,
+}
 
 pub Relay is Mailer {
   fn send(self, letter: Letter, to: [Email]) -> Mailer.send {
@@ -39,8 +46,8 @@ fn Relay.hand_over(self, letter: Letter, to: [Email]) -> List<Email> {
   // The password is only handed over once the connection is encrypted.
   claim before Login.sign_in(_, _, _) { Tls.connect returned :secured }
 
-  // It prints only refusals, with the reasons that this Relay words.
-  claim never uses Log except [report_refusal]
+  // It prints only the transcript, and refusals with the reasons that this Relay words.
+  claim never uses Log except [report_refusal, Transcript.show]
   claim never uses Stdout
   claim before report_refusal(_, _, reason) { is_worded_by(self, reason) }
 
@@ -50,7 +57,7 @@ fn Relay.hand_over(self, letter: Letter, to: [Email]) -> List<Email> {
   }
 
   claim if fails RelayError(error) {
-    after Session.run(_, _, _) returned _ { Session.error returned error }
+    after Session.run(_, _, _, _) returned _ { Session.error returned error }
   }
 
   // A recipient only counts if the conversation ended with the message accepted.
@@ -61,7 +68,7 @@ fn Relay.hand_over(self, letter: Letter, to: [Email]) -> List<Email> {
   claim if succeeds and not result.is_empty() { Session.run returned none }
 
   var session = @open_session(to)
-  ending = session.run(self, compose(letter, @sender, to))
+  ending = session.run(self, letter.subject, compose(letter, @sender, to))
   if ending is some(failure) {
     reason = @describe(session.client, failure)
     if not session.is_letter_refused(failure) { fail session.error(reason) }
@@ -133,8 +140,13 @@ fn compose(letter: Letter, sender: Email, to: [Email]) -> Text {
 type Session {
   connection: net.Conn,
   client: smtp.Client,
+  transcript: Transcript,
   is_encrypted: Bool,
   is_message_complete: Bool = false,
+}
+
+fn Relay.detail(self) -> Detail {
+  if not @is_verbose { :nothing } else if @login is none { :everything } else { :codes }
 }
 
 fn Relay.open_session(self, to: [Email]) -> Session {
@@ -150,17 +162,19 @@ fn Relay.open_session(self, to: [Email]) -> Session {
     to.map(member => address_of(member)),
     options,
   ) else panic("a Sender's domain is a host name, and a letter has a recipient")
+  transcript = Transcript(@detail())
+  transcript.show_connecting(@address)
   connection = net.connect(@address.host, @address.port) catch e {
     fail RelayError { reason: "can't reach the relay: {e}" }
   }
 
-  if @encryption is :implicit { secure(connection, @address) }
-  Session { connection, client, is_encrypted: @encryption is :implicit }
+  if @encryption is :implicit { secure(connection, @address, transcript) }
+  Session { connection, client, transcript, is_encrypted: @encryption is :implicit }
 }
 
-fn secure(connection: net.Conn, address: settings.Peer) {
+fn secure(connection: net.Conn, address: settings.Peer, transcript: Transcript) {
   reason = match Tls.connect(connection, address.host, [], none, none) {
-    :secured => return
+    :secured => return transcript.show_encrypted()
     :refused(problem) => "{problem.message()}"
     :timed_out | :canceled | :malformed => "the handshake didn't finish"
   }
@@ -169,7 +183,7 @@ fn secure(connection: net.Conn, address: settings.Peer) {
 }
 
 // Holds the SMTP conversation. Returns none if the relay accepted the message for anyone.
-fn Session.run(edit self, relay: Relay, message: Str) -> smtp.Failure? {
+fn Session.run(edit self, relay: Relay, subject: Str, message: Str) -> smtp.Failure? {
   var out = List<u8>(), step: smtp.Step = :need_input
   loop {
     match step {
@@ -177,42 +191,60 @@ fn Session.run(edit self, relay: Relay, message: Str) -> smtp.Failure? {
         reply = @exchange(out)
         out.clear()
         step = @client.read(reply, edit out)
+
+        // What the client writes as it fails is never sent.
+        if step is :need_input { @transcript.show_commands(out) }
       }
       :start_tls => {
-        secure(@connection, relay.address)
+        secure(@connection, relay.address, @transcript)
         @is_encrypted = true
         step = @client.confirm_tls(edit out)
+        @transcript.show_commands(out)
       }
       :sign_in => {
         if not @is_encrypted { panic("the client only signs in over TLS") }
         credentials = relay.login else panic("the client only signs in if there's a login")
         step = credentials.sign_in(edit @client, edit out)
+        @transcript.show_credentials(is_auth_plain: out.starts_with("AUTH PLAIN "))
       }
       :send_body => {
         if not @client.write_data(message, edit out) { panic("the client asked for the message") }
         step = @client.end_data(edit out)
         @is_message_complete = true
+        @transcript.show_message(subject)
       }
       :sent | :partly_sent => break
-      :failed(failure) => return failure
+      :failed(failure) => {
+        @transcript.show_unfinished_line()
+        return failure
+      }
     }
   }
 
+  @transcript.show_unfinished_line()
+  @transcript.show_commands(out)
   @connection.add(out) catch _ {}  // This is only the QUIT, and the mail is sent without it.
   none
 }
 
 // Sends the commands, if there are any, and returns the next bytes from the relay.
-fn Session.exchange(self, commands: [u8]) -> List<u8> {
+fn Session.exchange(edit self, commands: [u8]) -> List<u8> {
   timeout = if @is_message_complete { final_reply_timeout } else { reply_timeout }
   reply = tasks.limit_waits(timeout, () => {
     if not commands.is_empty() { @connection.add(commands) }
     @connection.next()
   }) catch e {
+    @transcript.show_unfinished_line()
     fail @error("lost contact with the relay: {e}")
   }
 
-  reply else fail @error("the relay closed the connection")
+  bytes = reply else {
+    @transcript.show_unfinished_line()
+    fail @error("the relay closed the connection")
+  }
+
+  @transcript.show_received(bytes)
+  bytes
 }
 
 // Whether the relay turned down this letter or its recipients, and so may still take others.
