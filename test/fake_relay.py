@@ -5,6 +5,7 @@ import socket
 import ssl
 import subprocess
 import threading
+import time
 
 PASSWORD = "correct-horse-battery"
 
@@ -26,6 +27,8 @@ class Relay:
         self.refused = set()  # recipients to refuse
         self.confirms = True  # whether it replies to a whole message, or hangs up
         self.overrides = {}  # replies to give in place of the usual, by the start of a command
+        self.trickles = False  # whether its replies go a byte at a time
+        self.last_words = {}  # bytes to send before it hangs up, by "greeting" or a command's verb
         self.logins = []
         self.mails = []  # (recipients, message)
         self.listener = socket.create_server(("127.0.0.1", 0))
@@ -39,6 +42,7 @@ class Relay:
         while True:
             connection, _ = self.listener.accept()
             connection.settimeout(30)
+            connection.setsockopt(socket.IPPROTO_TCP, socket.TCP_NODELAY, 1)
             try:
                 self.converse(connection)
             except OSError:
@@ -55,15 +59,29 @@ class Relay:
         lines, recipients = connection.makefile("rb"), []
 
         def reply(text):
-            connection.sendall(text.encode() + b"\r\n")
+            data = text.encode() + b"\r\n"
+            if not self.trickles:
+                return connection.sendall(data)
+            for byte in data:
+                connection.sendall(bytes([byte]))
+                time.sleep(0.002)
+
+        def hang_up(stage):
+            connection.sendall(self.last_words[stage])
+            lines.close()
+            connection.close()
 
         def ask(prompt):
             reply(f"334 {base64.b64encode(prompt).decode()}")
             return base64.b64decode(lines.readline()).decode()
 
+        if "greeting" in self.last_words:
+            return hang_up("greeting")
         reply(self.overrides.get("greeting", "220 ready"))
         while line := lines.readline().decode().strip():
             verb = line.split()[0]
+            if verb in self.last_words:
+                return hang_up(verb)
             starts = [start for start in self.overrides if line.startswith(start)]
             if starts:
                 reply(self.overrides[starts[0]])

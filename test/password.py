@@ -1,6 +1,7 @@
 #!/usr/bin/env python3
 """Has the relay repeat the password wherever it can, and checks that the output doesn't show it."""
 import base64
+import itertools
 import os
 
 from beacons import NOMINAL, SAFE, beacon, run, write_capture
@@ -11,11 +12,11 @@ write_capture("north.cap", [beacon(1, NOMINAL), beacon(2, SAFE)])
 relay = Relay("starttls")
 
 
-def output_after(stage, reply, **environment):
+def output_after(stage, reply, option="", **environment):
     relay.overrides = {stage: reply}
     result = run(
         f"send north.cap --relay {relay.address} --user ops --from ops@example.com"
-        " --to ann@example.com --to bo@example.com",
+        f" --to ann@example.com --to bo@example.com {option}",
         RELAY_PASSWORD=PASSWORD,
         **{"SSL_CERT_FILE": "relay.pem", **environment},
     )
@@ -29,13 +30,20 @@ STAGES = ["greeting", "EHLO", "STARTTLS", "AUTH", "MAIL", "RCPT", "RCPT TO:<bo",
 ECHOES = [PASSWORD, base64.b64encode(f"\0ops\0{PASSWORD}".encode()).decode()]
 
 # Whatever the reply's text is, the output is the same, so no spelling of the password can get out.
-for stage in STAGES:
+for stage, option in itertools.product(STAGES, ["", "--verbose"]):
     for start in ["550 ", "450 ", "421 ", "nonsense "]:
-        plain = output_after(stage, f"{start}no")
-        assert PASSWORD not in plain
+        plain = output_after(stage, f"{start}no", option)
+        assert not any(echo in plain for echo in ECHOES)
         assert start == "nonsense " or start.strip() in plain, (stage, plain)
         for echo in ECHOES:
-            assert output_after(stage, f"{start}{echo}") == plain, (stage, start, echo)
+            assert output_after(stage, f"{start}{echo}", option) == plain, (stage, start, echo)
+
+# --verbose also shows the replies that accept a command, and those that are cut short.
+for echo in ECHOES:
+    relay.extensions = f"250-{echo}\r\n250 AUTH PLAIN"
+    relay.last_words = {"DATA": f"554-{echo}\r\n{echo}".encode()}
+    output = output_after("MAIL", f"250 {echo}", "--verbose")
+    assert "< 554-(hidden)\n< (hidden)\n" in output and echo not in output, output
 
 # A relay whose certificate isn't trusted is never given the password.
 os.mkdir("other")
