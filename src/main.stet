@@ -5,6 +5,9 @@ import io
 import printf
 import settings
 import system
+import tasks
+import unix { Stderr }
+import ./backlog
 import ./capture { Capture }
 import ./delivery { Email, Mailer, SentLog }
 import ./history_file
@@ -302,7 +305,19 @@ fn run(command: Command) {
 }
 
 fn report(exit_code: u8, message: Str) -> u8 {
-  io.report(exit_code, "beacon-mail: {system.unquoted_line(message)}")
+  io.print_error("beacon-mail: {system.unquoted_line(message)}")
+  exit_code
+}
+
+fn run_and_report(command: Command) -> u8 {
+  run(command) catch failure {
+    return match failure {
+      :incomplete(message) => report(1, message)
+      :not_started(message) => report(2, message)
+    }
+  }
+
+  0
 }
 
 fn main() -> u8 {
@@ -314,12 +329,15 @@ fn main() -> u8 {
   }
 
   command = cli.read<Command>("beacon-mail") catch e { return cli.report(e) }
-  run(command) catch failure {
-    return match failure {
-      :incomplete(message) => report(1, message)
-      :not_started(message) => report(2, message)
-    }
+  is_verbose = command is :send(_, options) and options.verbose
+  if not is_verbose { return run_and_report(command) }
+
+  // The transcript can fill standard error, so errors and warnings have to join the backlog too.
+  var errors = backlog.open() else return run_and_report(command)
+  exit_code = with Stderr = edit errors {
+    tasks.cancel_when(() => run_and_report(command), () => backlog.keep_retrying())
   }
 
-  0
+  backlog.finish(errors)
+  exit_code
 }

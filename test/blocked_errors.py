@@ -1,0 +1,90 @@
+#!/usr/bin/env python3
+"""Checks that --verbose changes nothing else about a run, whatever is wrong with standard error."""
+import contextlib
+import os
+import socket
+import subprocess
+
+from beacons import NOMINAL, SAFE, beacon, write_capture
+from fake_relay import Relay
+
+write_capture("north.cap", [beacon(1, NOMINAL), beacon(2, SAFE)])
+
+
+def start(address, options, errors, shell_redirect=""):
+    arguments = (
+        f"send north.cap --relay {address} --tls off --from ops@example.com --to ann@example.com"
+        f" --to bo@example.com --sent-log {address}.log --history {address}.past {options}"
+    )
+    command = ["sh", "-c", f'exec "$PROGRAM" {arguments} {shell_redirect}']
+    return subprocess.Popen(command, stdout=subprocess.PIPE, stderr=errors)
+
+
+def outcome(options, refused, errors, shell_redirect=""):
+    """Returns the exit code, the output, the mail, the sent log and the history."""
+    relay = Relay("off")
+    relay.refused = refused
+    relay.extensions = f"250-{'x' * 500}\r\n" * 90 + "250 ok"  # Two of these fill a pipe.
+    program = start(relay.address, options, errors, shell_redirect)
+    try:
+        exit_code = program.wait(timeout=60)
+    finally:
+        program.kill()
+    mails = [(to, mail["Subject"], mail.get_payload()) for to, mail in relay.mails]
+    files = [open(f"{relay.address}.{kind}", "rb").read() for kind in ["log", "past"]]
+    return exit_code, program.stdout.read(), mails, files
+
+
+def full_pipe():
+    """Returns its two ends, and how many bytes it holds."""
+    reader, writer = os.pipe()
+    size = 0
+    os.set_blocking(writer, False)
+    with contextlib.suppress(BlockingIOError):
+        while True:
+            size += os.write(writer, b"." * 512)
+    os.set_blocking(writer, True)
+    return open(reader, "rb"), writer, size
+
+
+for refused in [set(), {"bo@example.com"}]:
+    expected = outcome("", refused, subprocess.DEVNULL)
+    assert (expected[0], len(expected[2])) == (1 if refused else 0, 2), expected
+
+    reader, closed_pipe = os.pipe()
+    os.close(reader)
+    unread, stalled_pipe, _ = full_pipe()
+    broken = {
+        "a closed pipe": (closed_pipe, ""),
+        "no descriptor": (None, "2>&-"),
+        "a pipe that's full already": (stalled_pipe, ""),
+        "a pipe that the transcript fills": (subprocess.PIPE, ""),
+    }
+    if os.path.exists("/dev/full"):
+        broken["a full disk"] = (None, "2>/dev/full")
+
+    for name, (errors, shell_redirect) in broken.items():
+        assert outcome("--verbose", refused, errors, shell_redirect) == expected, (name, refused)
+
+# A reader who has only paused gets every line in order, without waiting for the relay to go on.
+with socket.create_server(("127.0.0.1", 0)) as listener:
+    listener.settimeout(30)
+    address = f"127.0.0.1:{listener.getsockname()[1]}"
+    reader, writer, size = full_pipe()
+    with start(address, "--verbose", writer) as program:
+        os.close(writer)
+        with listener.accept()[0] as connection:
+            connection.sendall(b"220 ready\r\n")
+            assert connection.makefile("rb").readline() == b"EHLO example.com\r\n"
+            lines = f"* connecting to {address}\n< 220 ready\n> EHLO example.com\n".encode()
+            assert reader.read(size + len(lines))[size:] == lines
+        assert reader.read() == b"beacon-mail: the relay closed the connection\n"
+
+# So does one who comes back just after the last mail.
+relay = Relay("off")
+reader, writer, size = full_pipe()
+with start(relay.address, "--verbose", writer) as program:
+    os.close(writer)
+    assert any(line.startswith(b"Sent 2 mails.") for line in program.stdout)
+    shown = reader.read()[size:]
+    assert shown.count(b"* connecting") == 2 and shown.endswith(b"< 250 queued\n> QUIT\n"), shown
