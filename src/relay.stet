@@ -60,6 +60,10 @@ fn Relay.hand_over(self, letter: Letter, to: [Email]) -> List<Email> {
     after Session.run(_, _, _, _) returned _ { Session.error returned error }
   }
 
+  // The transcript is silent unless it was asked for, and with a login it hides each reply's text.
+  claim before Transcript.show(shown, _) { @is_verbose or shown.detail is :nothing }
+  claim before transcript.reply_line(detail, _) { @login is none or detail is not :everything }
+
   // A recipient only counts if the conversation ended with the message accepted.
   claim if succeeds {
     every member in result { to.has(member) }

@@ -62,6 +62,15 @@ fn reply_line(detail: Detail, line: [u8]) -> Text {
   }
 }
 
+// When text is hidden, nothing past a line's code and separator makes a difference to what's shown.
+pub proof fn reply_line_is_hidden(detail: Detail, line: [u8], other: [u8]) {
+  require detail is not :everything, line.first_items(4) == other.first_items(4)
+
+  claim reply_line(detail, line) == reply_line(detail, other)
+}
+
 fn Transcript.show(self, line: Str) {
+  claim if @detail is :nothing { io.print_error never called }
+
   if @detail is not :nothing { io.print_error(line) }
 }
