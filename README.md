@@ -24,9 +24,33 @@ To send it, put the relay's password in the environment variable `RELAY_PASSWORD
   default. With the same log, a second run sends only what's missing. A file that doesn't begin as
   a sent log does is refused, and left unchanged.
 - `--history` names a file in which to remember the spacecraft between passes (see below).
+- `--verbose` shows the conversation with the relay (see below).
 
 `send` exits with 0 if everyone has been sent everything, 1 if some mail is still to send (so run it
 again), and 2 if a bad option or file stopped it before it sent anything.
+
+## Seeing the conversation
+
+To see how far a run gets, give `send` the option `--verbose`. It shows each command (`>`) and each
+line of a reply (`<`) on standard error as it happens, with one line in place of the mail:
+
+    * connecting to smtp.example.com:465
+    * encrypted
+    < 220 ready
+    > EHLO example.com
+    ...
+    > DATA
+    < 354 go ahead
+    * message: SAFE MODE entered at 2027-01-07T00:00:10Z
+    < 250 queued
+    > QUIT
+
+**With `--user`, replies show only their codes,** as in `< 535 (hidden)`, since a relay may repeat
+the password in any of them. The name and password that are sent are hidden too.
+
+The option changes nothing else about a run, even if standard error is closed or full. If its reader
+pauses, the mail goes on and the lines are kept for it. Once the run is over, any that are left,
+including errors and warnings, are dropped if it reads nothing for 5 seconds.
 
 ## Remembering earlier passes
 
@@ -142,7 +166,11 @@ Proved for every input, with where each proof stops:
   key, and a line of the log stands for one key and one recipient. Writing the log's file and looking
   lines up in it are only tested, and so is the key that tells one pass's digest from another's.
 - **The password.** With a login, the words that describe a refusal don't depend on the text of the
-  relay's reply. That the program's whole output doesn't is tested, at each stage of the conversation.
+  relay's reply, and what `--verbose` makes of a reply's line depends only on its first four bytes.
+  That it hides the credentials, and that the program's whole output doesn't depend on a reply's
+  text, are tested, at each stage of the conversation.
+- **`--verbose`.** A mailer that isn't set to be verbose shows none of the conversation. That the
+  option sets it, the lines and their order, and that it changes nothing else are only tested.
 
 The proofs about sending stop at the SMTP conversation. That it carries the right mail, and tells
 whom the relay accepted it for, is only tested, against simulated relays and one on the loopback
