@@ -81,8 +81,9 @@ The history has four limits:
 - **A reset clock still alerts on each pass.** A run with a clock reset, or with any frame dated
   before 2000, gets the mail that it would without a history. It records only a break after the
   latest frame, which no stay crosses.
-- **A pass with a reset that's run late or again can cause one more alert.** Its break goes after the
-  history's latest frame, and not where the reset happened, so it ends the current stay.
+- **A pass with a reset that's run late or again can add an alert, or lose one.** Its break goes
+  after the history's latest frame, and not where the reset happened. So it ends the current stay,
+  and a new entry after the reset can be taken for part of the stay before it.
 - **A frame dated far ahead stops later breaks from ending a stay.** Once it's recorded, every break
   goes after it, until the history is started afresh. So a new entry after a reset can be taken for
   part of the stay before it.
@@ -110,6 +111,9 @@ the time after that step then come last, and the digest says that the clock was 
 
 The frames can't settle every order, so **an alert can still be missing or wrong** after:
 
+- **A step back of 3,600 seconds or less,** as when the clock is corrected, or reset twice within an
+  hour. The frames stay in order of time. The digest warns under Stations of each capture that this
+  leaves out of order.
 - **A second reset in one pass.** Only the largest is used. The digest warns under Stations of each
   capture that this leaves out of order.
 - **A clock that is set again in the same pass.** The frames from then on are put before the reset,
@@ -132,10 +136,9 @@ Proved for every input, with where each proof stops:
   damaged frames is exactly the one that NOTES.md describes.
 - **The command.** `send` makes its mail from every capture named, and its team is each address
   named, once. After a valid command line, it exits with 0 only if the relay has accepted all the mail
-  for all of them, or the sent log says that it did before. It goes on to deliver the mail unless
-  reading the login, reading the captures, making the mail from a history or opening the sent log
-  fails, so output that's lost can't stop it. That those succeed on good input is only tested, and so
-  is what `preview` prints.
+  for all of them, or the sent log says that it did before. Only trouble with the login, a capture,
+  the history or the sent log can end it before it tries to deliver the mail, and output that's lost
+  can't. That good ones are accepted is only tested, and so is what `preview` prints.
 - **Resets.** A reset is found exactly when a capture steps back by more than 3,600 seconds. It's
   the largest such step, and on a tie the one from the later time.
 - **Alerts.** The merged timeline has each frame that any station heard, once, and no others. Those
@@ -148,13 +151,15 @@ Proved for every input, with where each proof stops:
   right. The one that checks a capture's order notices whenever the timeline has two of its frames
   the other way round. That their answers reach the right lines and warnings of the digest is only
   tested.
-- **The history.** The stays found are exactly the whole series of joined frames in safe mode. For
-  each one that a run hears, its mail has an alert with the same key as that stay's: the earliest
-  recorded in it, or else a new one for its first frame. No two of its letters share a key. A run
-  that can't be placed gets the mail that it would without a history, and adding a run drops no frame
-  or break. The function that picks the alerts takes just those of the stays in or next to the run.
-  That the mail has no others is only tested, and so are the recording of alerts and breaks, the
-  digest of a run that's placed, and everything about the file.
+- **The history.** Every stay in the recorded frames is found, whole, and no others. No run removes a
+  recorded frame or break. A run with a reset, a frame dated before 2000 or no valid frame gets the
+  mail that it would without a history. Any other run has an alert for each stay that it hears. That
+  alert has the *key* (the sent log's name for a mail) of the stay's earliest recorded alert, or else
+  of a new one for its first frame. No two of a run's mails share a key.
+
+  It's only tested that a recovery is recorded, so that the next entry gets its own alert. So are the
+  recording of alerts and breaks, that a run has no extra alerts, the digest made with a history, and
+  everything about the file.
 - **Order.** The digest isn't sent to anyone until the relay has accepted every alert for them, or the
   sent log says that it did before.
 - **Nothing is left out.** Unless the relay can't be used or the run is interrupted, it's offered each
@@ -166,14 +171,16 @@ Proved for every input, with where each proof stops:
   key, and a line of the log stands for one key and one recipient. Writing the log's file and looking
   lines up in it are only tested, and so is the key that tells one pass's digest from another's.
 - **The password.** With a login, the words that describe a refusal don't depend on the text of the
-  relay's reply, and what `--verbose` makes of a reply's line depends only on its first four bytes.
-  That it hides the credentials, and that the program's whole output doesn't depend on a reply's
-  text, are tested, at each stage of the conversation.
-- **`--verbose`.** A mailer that isn't set to be verbose shows none of the conversation. That the
-  option sets it, the lines and their order, and that it changes nothing else are only tested.
+  relay's reply. The function that words a reply's line for `--verbose` then uses only its first four
+  bytes. That `--verbose` shows no more of a reply than that, and hides the name and password that
+  are sent, is only tested, at each stage of the conversation.
+- **`--verbose`.** The conversation isn't shown unless the code that sends is told to show it. That
+  only the option tells it to, the lines and their order, and that it changes nothing else are only
+  tested.
 
-The proofs about sending stop at the SMTP conversation. That it carries the right mail, and tells
-whom the relay accepted it for, is only tested, against simulated relays and one on the loopback
+The proofs about sending stop at the SMTP conversation. It's only tested that the conversation
+carries the right mail, tells whom the relay accepted it for, and doesn't take one refused mail or
+recipient for a relay that can't be used. Those tests use simulated relays, and one on the loopback
 address with real TLS.
 
 Checked at run time: each sign-in first checks that the connection is encrypted.
