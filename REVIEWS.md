@@ -75,3 +75,95 @@ With a warning in the digest:
 7. **The same fault on a later pass gets no alert.** If two passes each have a reset and then
    (0, boot), (10, safe), only the first alerts, whatever the flags. A spacecraft that always takes the
    same time from a reset to safe mode would do this every time.
+
+## 2027-01-07, a second look
+
+Three more bugs were found. The first two keep an alert from going out, and the third misreports a
+refusal. The code hasn't changed since the review above, so its bug is still open too. T and the
+frames are written as they are there.
+
+### What was tried
+
+All of it was run on the built program, against relays on the loopback address.
+
+- **TLS:** a private authority, TLS 1.2, certificates that were expired, untrusted or for another
+  host, STARTTLS that was missing, refused or followed by plain text, and a silent handshake. No
+  login or mail was sent in any of the bad cases.
+- **Refusals:** different codes for different recipients, with and without pipelining, and a relay
+  that limits the number of recipients.
+- **Paths:** links that dangle, loop or chain, missing folders, pipes as captures, and extreme file
+  times. Sent logs with CR LF, byte order marks, zero bytes and UTF-16.
+- **The process:** signals, limits on file size and open files, long waits for the sent log, and 25
+  kills of runs with a large history, which stayed readable.
+- **Size:** a year's history (3.5 million frames) with a million lines of sent log (1 s for the next
+  pass), a 17 MB digest, 20,000 captures, and 1,501 mails over TLS (9 s).
+- **A separate model:** 3,335 runs in 400 random series, with damaged frames, resets, shuffled passes
+  and odd file names. The alerts, ranges and counts all agreed with it, and each mail that the relay
+  got decoded to what `preview` had shown.
+
+### Bugs
+
+**1. With `--verbose`, a run that waits over 10 seconds for the sent log then waits for standard
+error, with its alert unsent.**
+
+Input: start one `send` whose relay takes 15 seconds to confirm its digest. As that wait begins, start
+a second with `--verbose`, the same sent log and the capture (T+10800, nominal), (T+10810, safe). Its
+standard error has no room. That was seen with a terminal whose output was paused after the subjects,
+and with a pipe that the first run's transcript had filled.
+
+Right answer: the second run sends its alert as soon as the first ends. NOTES.md says of `--verbose`
+that "the mail never waits for standard error", and README.md that "if its reader pauses, the mail
+goes on". It does so if the relay takes 6 seconds.
+
+What it did: with the pipe, it had sent nothing 60 s after the first run ended, though the log was
+free and a third run used it. Once the pipe was read, it wrote "waiting for the lock on
+sent-mail.log: …" and sent its mail. Unlike the bug above, this needs no `2>&1`.
+
+**2. If the history is a link into a missing folder, nothing is sent.**
+
+Input: north.cap has (T, nominal), (T+10, safe). There's no folder gone/, as when a disk isn't mounted.
+
+    ln -s gone/past past
+    beacon-mail send north.cap --history past --relay RELAY --tls off \
+      --from ops@example.com --to ann@example.com
+
+Right answer: it warns, sends the alert and the digest, and exits with 0. NOTES.md says that a missing
+file is an empty history, and "if only writing fails, as when the file's folder is missing, `send`
+warns and carries on". It does that with `--history gone/past`, and when the folder is the link.
+`preview --history past` takes it as an empty history too, and exits with 0.
+
+What it did: it sent nothing, and exited with 2. It said `can't open the history or the sent log:
+"past": access is denied`, though no permission was lacking.
+
+**3. When all of a mail's recipients are refused, one's refusal is reported for them all.**
+
+Input: send that capture to Ann, Bo and Cy. The relay accepts Ann, answers `550 no such user` for Bo,
+and `450 try later` for Cy. The run reports each rightly, and exits with 1. Run it again, as README.md
+says to, so that only Bo and Cy are left.
+
+Right answer: 550 for Bo and 450 for Cy, as before, since that's what the relay said.
+
+What it did: it reported a bad address as a passing fault, which running again will never mend.
+
+    … wasn't sent to bo@example.com, cy@example.com: the relay said 450 try later
+
+### For the owner to decide
+
+These follow the rules as written, and the review above doesn't list them. Every run exited with 0.
+
+1. **One failed write of the history can lose the next alert.** Pass A is (T, nominal), (T+10, safe).
+   B is (T+5400, nominal), and its run can't write the history. C is (T+10800, safe). The team is told
+   "recovered to nominal" for B, and then "still safe since" T+10 for C, with no alert. The only sign
+   is a warning on B's standard error. Running B again does send the alert. Rule 10 reads as if this
+   couldn't happen, "whichever of them failed".
+2. **A capture left over from the last pass can lose an alert.** In one pass, both stations hear
+   (T, nominal), (T+10, safe), and only north hears (T+20, nominal). In the next, north's file is
+   replaced by (T+5400, safe), and south's is left as it was. Without a history, there's no alert,
+   and the digest is dated T. North's file alone gets one.
+3. **A pass can get no mail at all.** If two passes hear only (0, boot), (10, safe), with the same
+   counters and readings, the second gets neither alert nor digest. README.md says that its digest
+   reports the entry. Nor does a second silent pass get a digest, if the stations left their empty
+   files untouched.
+4. **A station that heard only noise isn't reported if its file comes late.** Run north's file, and
+   then both, where south's has 100 failed frames and no valid one. No new digest is sent, so the
+   team never sees that count.
