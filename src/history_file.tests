@@ -73,6 +73,32 @@ test "an empty file is an empty history" with scenarios {
   })
 }
 
+test "a silent pass has nothing to record, so a history that can't be made gets no warning"
+    with scenarios {
+  on_machine(() => {
+    expect run_command("preview north.cap --history gone/past")
+      == CommandResult { stdout: silent_preview }
+
+    command = send_command("--tls off --history gone/past")
+    set_peer("smtp", :down)
+    run = run_command(command)
+    expect (run.exit_code, run.stdout) == (1, "Pass digest: no valid frames\n")
+    expect run.stderr.contains("relay") and not run.stderr.contains("history")
+  })
+}
+
+test "a silent pass is refused if its sent log can't be made, or its history is a folder"
+    with scenarios {
+  (options, blamed) =
+    each(("--history past --sent-log gone/team.log", "sent log"), ("--history disk", "history"))
+  on_machine(() => {
+    write_file("disk/past", "")
+    run = run_command(send_command("--tls off {options}"))
+    expect (run.exit_code, run.stdout) == (2, "Pass digest: no valid frames\n")
+    expect run.stderr.contains(blamed)
+  })
+}
+
 fn at(seconds: u32, counter: Int, mode: Mode, flags: u8 = 0) -> Frame {
   Frame { ..beacon_at(start_time + seconds, counter, mode), flags }
 }
@@ -308,6 +334,35 @@ test "if only writing the history fails, send warns and carries on" with scenari
     [digest] = since.outgoing_calls("MAIL") else panic("only the digest is new")
     expect digest.header("subject").ends_with("still safe since 2027-01-07T00:00:10Z")
     expect read_file_bytes("past") == before
+  })
+}
+
+// Renames a folder, as when a disk is unmounted or put back.
+fn move_folder(from: Path, to: Path) {
+  scenarios.main_host().run_function(() => io.rename(from, to) catch e { panic("{e}") })
+}
+
+test "a recovery that can't be recorded is run again, so the next entry gets its alert"
+    with scenarios {
+  on_machine(() => {
+    (history, recovery) = ("--history disk/past", [at(5400, 3, nominal)])
+    write_file("disk/past", "")
+    _ = send(entry(), history)
+
+    move_folder("disk", "away")
+    write_file("north.cap", file_of(recovery))
+    (command, since) = (send_command(history), checkpoint())
+    run = run_command(command)
+    expect run.exit_code == 1
+    expect run.stderr.contains("Run it again, since a later alert may be lost until then.")
+    expect since.outgoing_calls("MAIL").map(call => mail_in(call)) == mail_alone(recovery)
+
+    move_folder("away", "disk")
+    expect send(recovery, history).ann == []
+    expect subjects_of(send([at(10_800, 4, safe)], history).ann) == [
+      "SAFE MODE already entered by 2027-01-07T03:00:00Z",
+      "Pass digest 2027-01-07T03:00:00Z: 1 safe-mode entry, last mode safe",
+    ]
   })
 }
 
