@@ -468,3 +468,64 @@ test "whoever gets a digest has an alert for every stay that its pass heard" (
 fn is_alert_for(subject: Str, reported: Frame) -> Bool {
   subject.starts_with("SAFE MODE") and subject.ends_with(frame.time_text(reported.time))
 }
+
+type Heard = in_nominal | in_safe_mode | reset | silence | last_pass_again
+type DiskTrouble = healthy | full | failing_sync(after: SyncCount) | unmounted
+type SyncCount = Int where 0 <= it <= 3
+type Passes = List<(Heard, DiskTrouble)> where it.size <= 4
+
+fn run_with_trouble(command: Str, trouble: DiskTrouble) -> CommandResult {
+  match trouble {
+    :healthy => {}
+    :full => set_disk_fault(:full, optional: true)
+    :failing_sync(after) => set_disk_fault(:error_after(after), optional: true)
+    :unmounted => move_folder("disk", "away")
+  }
+
+  run = run_command(command)
+  set_disk_fault(:ok)
+  if trouble is :unmounted { move_folder("away", "disk") }
+  run
+}
+
+// Each pass is also sent with a twin history, whose disk never fails.
+test "if each run that exits with 1 is repeated, a failing disk costs the history nothing" (
+  passes: Passes,
+) with scenarios {
+  on_machine(() => {
+    for name in ["disk/past", "twin"] { write_file(name, "") }
+    var frames = entry()
+    for index, (heard, trouble) in passes {
+      time = u32(5400 * (index + 1))
+      match heard {
+        :in_nominal => frames = [at(time, 3 + index, nominal)]
+        :in_safe_mode => frames = [at(time, 3 + index, safe)]
+        :reset => frames = [at(time, 3 + index, nominal), beacon_at(5, 0, nominal)]
+        :silence => frames = []
+        :last_pass_again => {}
+      }
+
+      before = read_file_bytes("twin")
+      _ = send(frames, "--history twin --sent-log twin.log")
+      (command, since) = (send_command("--history disk/past --sent-log disk.log"), checkpoint())
+      write_file("disk.log", "")
+      run = run_with_trouble(command, trouble)
+      mails = since.outgoing_calls("MAIL").map(call => mail_in(call))
+      expect subjects_of(mails) == run.stdout.lines().map(line => copy line)[..mails.size]
+      expect mails.last()?.subject.starts_with("Pass digest") == true
+
+      is_new = read_file_bytes("twin") != before
+      match trouble {
+        :healthy => expect run.exit_code == 0
+        :full => expect run.exit_code == if is_new { 1 } else { 0 }
+        :failing_sync(_) => expect run.exit_code == 0 or is_new and run.exit_code == 1
+        :unmounted => expect run.exit_code == if frames.is_empty() { 0 } else { 1 }
+      }
+
+      expect run.stderr.contains("Run it again") == (run.exit_code == 1)
+      if run.exit_code == 1 { expect run_command(command).exit_code == 0 }
+      scenarios.power_loss()
+      expect read_file_bytes("disk/past") == read_file_bytes("twin")
+    }
+  })
+}
