@@ -5,6 +5,9 @@
 1. **Should `--verbose` show a reply's text when there's a login?** The ticket asks for every command
    and reply, but the password is never printed (rule 6), and a relay may repeat it in any reply. So
    with `--user`, the credentials are hidden, and each line of a reply shows only its code.
+2. **Has a pass with a reset anything new to record, if the history is missing and can't be made?**
+   An empty history takes no break, so it could exit with 0. But the real one may be on a disk that's
+   away, and without the break it can lose the next alert. So that run exits with 1 (rule 13).
 
 ## Rules that must always hold
 
@@ -23,6 +26,7 @@
 11. Without `--history`, no run's mail depends on a history, and none is read or written.
 12. `--verbose` changes nothing that's sent, logged or recorded, and neither standard output nor the
     exit code, even if standard error is closed or full. Without it, none of its lines are shown.
+13. If `send` exits with 0, the history that it was given has all that the run had to record.
 
 README.md gives the clock resets for which the frames can't ensure the first two.
 
@@ -82,9 +86,11 @@ README.md gives the clock resets for which the frames can't ensure the first two
   it, and a crash never spoils it.
 - A missing or empty file is an empty history. If the file can't be opened, isn't a history, or is
   the run's sent log or capture, the command prints what it would without the option, sends nothing
-  and exits with 2. If only writing fails, as when the file's folder is missing, `send` warns and
-  carries on. A history that's been damaged isn't one, and nor is a pipe or a device. `preview` has
-  no sent log, so it judges one only by what's in it.
+  and exits with 2. A history that's been damaged isn't one, and nor is a pipe or a device. `preview`
+  has no sent log, so it judges one only by what's in it.
+- If only writing fails, as when the file's folder is missing, `send` warns and sends all its mail.
+  If it had something new to record, the warning says to run it again, and the run exits with 1 after
+  its usual closing line. A write that couldn't be synced has failed.
 - A run with no valid frame records nothing. One with a clock reset, or any frame dated before 2000,
   records only a *break* after the history's latest frame, if any. Both get the mail that they would
   without a history. The break goes there even if the run is late or repeated, or that frame is

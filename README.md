@@ -26,8 +26,9 @@ To send it, put the relay's password in the environment variable `RELAY_PASSWORD
 - `--history` names a file in which to remember the spacecraft between passes (see below).
 - `--verbose` shows the conversation with the relay (see below).
 
-`send` exits with 0 if everyone has been sent everything, 1 if some mail is still to send (so run it
-again), and 2 if a bad option or file stopped it before it sent anything.
+`send` exits with 0 if everyone has been sent everything and any history has the run. It exits with 1
+if some mail is still to send or the run is still to be recorded (so run it again), and with 2 if a
+bad option or file stopped it before it sent anything.
 
 ## Seeing the conversation
 
@@ -70,9 +71,12 @@ with the counter going up. If the history has a frame that close before the pass
 
 A missing or empty file is an empty history. One that can't be opened, isn't a history, or is the
 run's sent log or capture is refused and left unchanged. The command then prints what it would
-without the option, sends nothing and exits with 2. If only writing fails, `send` warns and carries
-on. The file grows by about 16 bytes a frame. It's replaced whole, so `send` has to be able to write
-in its folder. NOTES.md has the exact rules.
+without the option, sends nothing and exits with 2.
+
+If only writing fails, as with a full or unmounted disk, `send` warns and still sends all its mail. If
+it had something new to record, it then exits with 1. **Run it again once the disk is mended,** since
+a later alert may be lost until then. The file grows by about 16 bytes a frame. It's replaced whole,
+so `send` has to be able to write in its folder. NOTES.md has the exact rules.
 
 The history has four limits:
 

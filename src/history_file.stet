@@ -12,6 +12,9 @@ const checksum_size = 4
 
 pub data NotAHistory {}
 
+// `is_unrecorded` means that the run had something new for the history, and couldn't write it.
+pub data Prepared { mail: PassMail, is_unrecorded: Bool = false }
+
 // Returns the mail that `record` would, and writes nothing.
 pub fn preview(path: Path, captures: [Capture], written: Moment) -> PassMail {
   claim never uses files except [files.read]
@@ -19,35 +22,59 @@ pub fn preview(path: Path, captures: [Capture], written: Moment) -> PassMail {
     is_mail_of(captures, result) and pass.has_distinct_keys(result)
   }
 
-  refuse_special_file(path)
-  saved = io.read(path) catch io.Error { reason: :missing, .. } { [] }
-  var known = decode(saved)
+  var known = decode(read_saved(path) else [])
   known.add_pass(captures, written)
 }
 
 // Adds a run to the history while other runs wait, and returns its mail.
-pub fn record(path: Path, captures: [Capture], written: Moment) -> PassMail {
+pub fn record(path: Path, captures: [Capture], written: Moment) -> Prepared {
   claim never uses files except [files.read, io.update]
   claim if succeeds {
-    is_mail_of(captures, result) and pass.has_distinct_keys(result)
+    is_mail_of(captures, result.mail) and pass.has_distinct_keys(result.mail)
   }
 
-  if not history.has_frames(captures) { return preview(path, captures, written) }
+  if not history.has_frames(captures) { return Prepared { mail: preview(path, captures, written) } }
 
   refuse_special_file(path)
-  var mail: PassMail? = none
+  var mail: PassMail? = none, was_new = false
   io.update(path, saved => {
-    var known = decode(saved else [])
-    mail = known.add_pass(captures, written)
-    encode(known)
+    addition = add_run(saved, captures, written)
+    (mail, was_new) = (addition.mail, addition.is_new)
+    addition.contents
   }) catch io.Error(e) {
     // If the file can still be read, then only writing failed, which mustn't hold up the alerts.
-    unrecorded = preview(path, captures, written)
-    io.print_error("beacon-mail: warning: this run may be missing from the history: {e}")
-    return unrecorded
+    addition = add_run(read_saved(path), captures, written)
+
+    // After a failed sync the run can be read back, but a power cut would still lose it.
+    is_unrecorded = was_new or addition.is_new
+    advice = if is_unrecorded {
+      ". Run it again, since a later alert may be lost until then."
+    } else {
+      ""
+    }
+
+    io.print_error("beacon-mail: warning: this run may be missing from the history: {e}{advice}")
+    return Prepared { mail: addition.mail, is_unrecorded }
   }
 
-  mail else panic("the update has made the mail")
+  Prepared { mail: mail else panic("the update has made the mail") }
+}
+
+data Addition { mail: PassMail, contents: List<u8>, is_new: Bool }
+
+// Even a run with only a break to record is new to a missing file, which may be on a disk that's
+// away.
+fn add_run(saved: [u8]?, captures: [Capture], written: Moment) -> Addition {
+  var known = decode(saved else [])
+  mail = known.add_pass(captures, written)
+  contents = encode(known)
+  is_new = saved != contents[..]
+  Addition { mail, contents, is_new }
+}
+
+fn read_saved(path: Path) -> List<u8>? {
+  refuse_special_file(path)
+  io.read(path) catch io.Error { reason: :missing, .. } { none }
 }
 
 spec fn is_mail_of(captures: [Capture], mail: PassMail) -> Bool {

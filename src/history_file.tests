@@ -322,14 +322,15 @@ test "a run with no valid frame makes no history" with scenarios {
   })
 }
 
-test "if only writing the history fails, send warns and carries on" with scenarios {
+test "if only writing the history fails, send warns, sends the mail and exits with 1"
+    with scenarios {
   on_machine(() => {
     _ = send(entry())
     write_file("north.cap", file_of([at(5700, 571, safe)]))
     (command, since, before) = (send_command(), checkpoint(), read_file_bytes("past"))
     set_disk_fault(:full)
     run = run_command(command)
-    expect run.exit_code == 0
+    expect run.exit_code == 1
     expect run.stderr.contains("warning: this run may be missing from the history")
     [digest] = since.outgoing_calls("MAIL") else panic("only the digest is new")
     expect digest.header("subject").ends_with("still safe since 2027-01-07T00:00:10Z")
@@ -366,6 +367,15 @@ test "a recovery that can't be recorded is run again, so the next entry gets its
   })
 }
 
+test "a reset's break may be needed on a disk that's away, so that run exits with 1 too"
+    with scenarios {
+  on_machine(() => {
+    write_file("north.cap", file_of([beacon_at(0, 0, boot)]))
+    expect run_command(send_command("--history gone/past")).exit_code == 1
+    expect run_command(send_command("--history past")).exit_code == 0
+  })
+}
+
 test "two stations' runs at once give one alert, and both are recorded" with scenarios {
   on_machine(() => {
     write_file("north.cap", file_of(entry()))
@@ -399,8 +409,11 @@ test "whatever fails, the history isn't spoiled, and a second run completes the 
   on_machine(() => {
     _ = send([at(0, 1, payload)])
     write_file("north.cap", file_of([at(10, 2, safe)]))
-    (command, since) = (send_command(), checkpoint())
-    _ = simulate(() => run_command(command))
+    (command, since, before) = (send_command(), checkpoint(), read_file_bytes("past"))
+    if simulate(() => run_command(command)).exit_code == 0 {
+      expect read_file_bytes("past") != before
+    }
+
     expect run_command(command).exit_code == 0
 
     // A mailbox hides a second copy, which has the same Message-ID.

@@ -10,7 +10,7 @@ import unix { Stderr }
 import ./backlog
 import ./capture { Capture }
 import ./delivery { Email, Mailer, SentLog }
-import ./history_file
+import ./history_file { Prepared }
 import ./letter { Letter }
 import ./login { Login }
 import ./pass { PassMail }
@@ -52,7 +52,8 @@ PreviewOptions is cli.Cli { history as "--history FILE" }
 type CaptureFiles = List<cli.File> where it.size > 0
 type Team = List<Email> where it.size > 0
 
-// `not_started` means that nothing was sent, and `incomplete` that some of the mail may have been.
+// `not_started` means that nothing was sent. `incomplete` means that mail may have been, but that
+// the run has to be repeated.
 type Failure = not_started(Text) | incomplete(Text)
 
 // A run delivers at most once: the mail of all the captures named, to all the addresses named.
@@ -70,7 +71,7 @@ spec fn is_mail_of(files: [cli.File], mail: PassMail) -> Bool {
     made == mail and are_captures_of(files, captures)
   })
     or any history_file.record(_, captures, _) returned made {
-      made == mail and are_captures_of(files, captures)
+      made.mail == mail and are_captures_of(files, captures)
     }
 }
 
@@ -123,11 +124,11 @@ fn time_written(file: cli.File) -> Moment {
 }
 
 // Calls `use` with the history's path, and says what's wrong if the file can't be the history.
-fn with_history(
+fn with_history<T: Owned>(
   file: cli.File,
   captures: [cli.File],
-  use: fn(Path) -> PassMail fails Failure | io.Error | history_file.NotAHistory,
-) -> PassMail {
+  use: fn(Path) -> T fails Failure | io.Error | history_file.NotAHistory,
+) -> T {
   {
     if captures.any(other => io.is_same_file(other.path(), file.path())) {
       fail Failure.not_started("the history can't be one of the capture files")
@@ -192,8 +193,10 @@ fn read_login(options: SendOptions) -> Login? {
 fn sent_log_path(named: cli.File?) -> Path { named?.path() else "sent-mail.log" }
 
 // Makes the pass's mail, and records the run if there's a history.
-fn prepare_mail(files: [cli.File], options: SendOptions) -> PassMail {
-  claim if succeeds { is_mail_of(files, result) and pass.has_distinct_keys(result) }
+fn prepare_mail(files: [cli.File], options: SendOptions) -> Prepared {
+  claim if succeeds {
+    is_mail_of(files, result.mail) and pass.has_distinct_keys(result.mail)
+  }
 
   // Without a history, nothing is recorded, and only reading the captures can fail.
   claim if options.history is none {
@@ -201,7 +204,7 @@ fn prepare_mail(files: [cli.File], options: SendOptions) -> PassMail {
   }
 
   (captures, written) = read_pass(files)
-  named = options.history else return pass.mail_for(captures, written)
+  named = options.history else return Prepared { mail: pass.mail_for(captures, written) }
   with_history(named, files, path => {
     is_log = is_same_place(path, sent_log_path(options.sent_log)) catch e {
       fail Failure.not_started("can't open the history or the sent log: {e}")
@@ -267,7 +270,7 @@ fn send(files: [cli.File], options: SendOptions) {
   claim never uses Stdout except [io.write_stdout]
 
   credentials = read_login(options)
-  mail = prepare_mail(files, options)
+  Prepared { mail, is_unrecorded } = prepare_mail(files, options)
   prove pass.has_distinct_keys(mail)
   team = without_repeats(options.to)
 
@@ -295,6 +298,9 @@ fn send(files: [cli.File], options: SendOptions) {
   }
 
   print_progress("Sent {log.new_letter_count.with_noun("mail", "mails")}. Nothing is left to send.")
+  if is_unrecorded {
+    fail Failure.incomplete("this run still has to be recorded in the history")
+  }
 }
 
 fn run(command: Command) {

@@ -38,7 +38,7 @@ expect_refusal("--history pipe", '"pipe" isn\'t a history')
 
 # A history that can't be made holds up no mail.
 result = send("--history missing/past")
-assert result.returncode == 0 and "missing from the history" in result.stderr, result
+assert result.returncode == 1 and "missing from the history" in result.stderr, result
 assert len(relay.inbox(ANN)) == 2
 
 # A history may be behind a link, which stays one.
