@@ -50,3 +50,19 @@ for _ in range(2):
 assert os.path.islink("past") and os.listdir("store") == ["past"]
 write_capture("north.cap", [beacon(570, SAFE)])
 assert "still safe since 2027-01-07T00:00:20Z" in run("preview north.cap --history past").stdout
+
+# A link into a missing folder holds up no mail either, and works once the folder is there.
+relay = Relay("off")
+write_capture("north.cap", [beacon(0, NOMINAL), beacon(1, SAFE)])
+os.remove("past")
+os.symlink("gone/past", "past")
+result = send("--history past --sent-log new.log")
+assert result.returncode == 1 and "Run it again" in result.stderr, result
+assert [subject[:9] for subject in relay.inbox(ANN)] == ["SAFE MODE", "Pass dige"], relay.mails
+assert os.readlink("past") == "gone/past" and not os.path.exists("gone")
+os.mkdir("gone")
+result = send("--history past --sent-log new.log")
+assert (result.returncode, result.stderr, len(relay.mails)) == (0, "", 2), result
+assert os.path.islink("past")
+write_capture("north.cap", [beacon(570, SAFE)])
+assert "still safe since 2027-01-07T00:00:10Z" in run("preview north.cap --history gone/past").stdout
