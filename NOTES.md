@@ -88,9 +88,9 @@ README.md gives the clock resets for which the frames can't ensure the first two
   the run's sent log or capture, the command prints what it would without the option, sends nothing
   and exits with 2. A history that's been damaged isn't one, and nor is a pipe or a device. `preview`
   has no sent log, so it judges one only by what's in it.
-- If only writing fails, as when the file's folder is missing, `send` warns and sends all its mail.
-  If it had something new to record, the warning says to run it again, and the run exits with 1 after
-  its usual closing line. A write that couldn't be synced has failed.
+- If only writing fails, as when the file's folder is missing or it's a link into one, `send` warns
+  and sends all its mail. If it had something new to record, the warning says to run it again, and
+  the run exits with 1 after its usual closing line. A write that couldn't be synced has failed.
 - A run with no valid frame records nothing. One with a clock reset, or any frame dated before 2000,
   records only a *break* after the history's latest frame, if any. Both get the mail that they would
   without a history. The break goes there even if the run is late or repeated, or that frame is

@@ -2,6 +2,7 @@
 // and their CRC-32. It's only ever replaced whole, so a crash leaves the old file or the new one.
 import bytes
 import crc
+import file_details
 import io
 import ./capture { Capture }
 import ./history { History }
@@ -37,11 +38,15 @@ pub fn record(path: Path, captures: [Capture], written: Moment) -> Prepared {
 
   refuse_special_file(path)
   var mail: PassMail? = none, was_new = false
-  io.update(path, saved => {
-    addition = add_run(saved, captures, written)
-    (mail, was_new) = (addition.mail, addition.is_new)
-    addition.contents
-  }) catch io.Error(e) {
+  {
+    // `update` would refuse a link into a missing folder too, but it advises removing the link.
+    _ = resolve_link(path)
+    io.update(path, saved => {
+      addition = add_run(saved, captures, written)
+      (mail, was_new) = (addition.mail, addition.is_new)
+      addition.contents
+    })
+  } catch io.Error(e) {
     // If the file can still be read, then only writing failed, which mustn't hold up the alerts.
     addition = add_run(read_saved(path), captures, written)
 
@@ -79,6 +84,14 @@ fn read_saved(path: Path) -> List<u8>? {
 
 spec fn is_mail_of(captures: [Capture], mail: PassMail) -> Bool {
   any History.add_pass(_, added, _) returned made { added == captures and made == mail }
+}
+
+// Returns the file that a write to `path` would reach. A link into a missing folder fails with
+// `missing`, where the library says `denied`.
+pub fn resolve_link(path: Path) -> Path {
+  file_details.resolve_link(path) catch e {
+    fail if e.reason is :denied and io.stat(path) is none { io.error(path, :missing) } else { e }
+  }
 }
 
 // Reading a pipe or a device might never end.

@@ -1,6 +1,5 @@
 // The command line: reads a pass's capture files, and sends or prints its mail.
 import cli
-import file_details
 import io
 import printf
 import settings
@@ -225,8 +224,13 @@ fn prepare_mail(files: [cli.File], options: SendOptions) -> Prepared {
 fn is_same_place(first: Path, second: Path) -> Bool {
   if io.is_same_file(first, second) { return true }
 
-  (one, other) = (file_details.resolve_link(first), file_details.resolve_link(second))
+  (one, other) = (place_of(first), place_of(second))
   io.is_within(one, other) and io.is_within(other, one)
+}
+
+// Nothing can be made through a link into a missing folder, so it only clashes with itself.
+fn place_of(path: Path) -> Path {
+  history_file.resolve_link(path) catch io.Error { reason: :missing, .. } { path }
 }
 
 fn open_sent_log(named: cli.File?, captures: [cli.File]) -> SentFile {

@@ -66,3 +66,9 @@ assert (result.returncode, result.stderr, len(relay.mails)) == (0, "", 2), resul
 assert os.path.islink("past")
 write_capture("north.cap", [beacon(570, SAFE)])
 assert "still safe since 2027-01-07T00:00:10Z" in run("preview north.cap --history gone/past").stdout
+
+# A sent log that's such a link stops the mail, but not the recording.
+os.symlink("away/team.log", "away.log")
+result = send("--history recorded --sent-log away.log")
+assert result.returncode == 2 and "can't open the sent log" in result.stderr, result
+assert os.path.getsize("recorded") > 0 and len(relay.mails) == 2

@@ -39,7 +39,7 @@ WAYS = {
     "relative": lambda place: link(place, "past"),
     "absolute": lambda place: link(os.path.abspath(place), "past"),
     "chained": lambda place: link(link(place, "hop"), "past"),
-    "from another folder": lambda place: link(f"../{place}", "disk/link"),
+    "from another folder": lambda place: link(f"../{place}", "links/past"),
     "to its folder": through_folder,
     "to a link to its folder": lambda place: link(through_folder(place), "past"),
 }
@@ -56,6 +56,7 @@ def contents():
 def outcome(place, way):
     os.chdir(tempfile.mkdtemp(dir=top))
     os.mkdir("disk")
+    os.mkdir("links")
     write_capture("north.cap", [beacon(0, NOMINAL), beacon(1, SAFE)])
     write_capture("disk/empty", [])
     write_capture("disk/notes", [b"Pass 412: nothing heard\n"])
