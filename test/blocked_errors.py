@@ -1,12 +1,12 @@
 #!/usr/bin/env python3
 """Checks that --verbose changes nothing else about a run, whatever is wrong with standard error."""
-import contextlib
 import os
 import socket
 import subprocess
 
 from beacons import NOMINAL, SAFE, beacon, write_capture
 from fake_relay import Relay
+from streams import full_pipe
 
 write_capture("north.cap", [beacon(1, NOMINAL), beacon(2, SAFE)])
 
@@ -33,18 +33,6 @@ def outcome(options, refused, errors, shell_redirect=""):
     mails = [(to, mail["Subject"], mail.get_payload()) for to, mail in relay.mails]
     files = [open(f"{relay.address}.{kind}", "rb").read() for kind in ["log", "past"]]
     return exit_code, program.stdout.read(), mails, files
-
-
-def full_pipe():
-    """Returns its two ends, and how many bytes it holds."""
-    reader, writer = os.pipe()
-    size = 0
-    os.set_blocking(writer, False)
-    with contextlib.suppress(BlockingIOError):
-        while True:
-            size += os.write(writer, b"." * 512)
-    os.set_blocking(writer, True)
-    return open(reader, "rb"), writer, size
 
 
 for refused in [set(), {"bo@example.com"}]:

@@ -29,6 +29,7 @@ class Relay:
         self.overrides = {}  # replies to give in place of the usual, by the start of a command
         self.trickles = False  # whether its replies go a byte at a time
         self.last_words = {}  # bytes to send before it hangs up, by "greeting" or a command's verb
+        self.before_confirming = lambda mail: None  # called with each mail that it's accepting
         self.logins = []
         self.mails = []  # (recipients, message)
         self.listener = socket.create_server(("127.0.0.1", 0))
@@ -117,6 +118,7 @@ class Relay:
                     reply(self.overrides["message"])
                     continue
                 self.mails.append((recipients, email.message_from_bytes(message)))
+                self.before_confirming(self.mails[-1][1])
                 if not self.confirms:
                     break
                 reply("250 queued")

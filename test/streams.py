@@ -1,0 +1,44 @@
+"""Streams whose reader has paused, and runs that write to them."""
+import contextlib
+import os
+import subprocess
+import time
+
+
+def fill(writer):
+    """Writes dots until there's no room, and returns how many."""
+    size = 0
+    os.set_blocking(writer, False)
+    with contextlib.suppress(BlockingIOError):
+        while True:
+            size += os.write(writer, b"." * 512)
+    os.set_blocking(writer, True)
+    return size
+
+
+def full_pipe():
+    """Returns its two ends, and how many bytes it holds."""
+    reader, writer = os.pipe()
+    return open(reader, "rb"), writer, fill(writer)
+
+
+@contextlib.contextmanager
+def sending(capture, relay, options="", stdout=subprocess.DEVNULL, stderr=subprocess.DEVNULL):
+    """Starts a `send`. Those with the same relay share a sent log."""
+    arguments = (
+        f"send {capture} --relay {relay.address} --tls off --from ops@example.com"
+        f" --to ann@example.com --sent-log {relay.address}.log {options}"
+    )
+    command = [os.environ["PROGRAM"], *arguments.split()]
+    program = subprocess.Popen(command, stdout=stdout, stderr=stderr)
+    try:
+        yield program
+    finally:
+        program.kill()
+
+
+def wait_for_mails(relay, count, case):
+    deadline = time.monotonic() + 30
+    while len(relay.mails) < count:
+        assert time.monotonic() < deadline, f"{len(relay.mails)} of {count} mails came: {case}"
+        time.sleep(0.02)
