@@ -273,6 +273,9 @@ fn send(files: [cli.File], options: SendOptions) {
   // Any other way to print ends the program if its output is closed.
   claim never uses Stdout except [io.write_stdout]
 
+  // Any other way to write to standard error goes around the backlog, and could block the mail.
+  claim never uses Log except [io.print_error]
+
   credentials = read_login(options)
   Prepared { mail, is_unrecorded } = prepare_mail(files, options)
   prove pass.has_distinct_keys(mail)

@@ -1,12 +1,14 @@
 #!/usr/bin/env python3
-"""Checks that --verbose changes nothing else about a run, whatever is wrong with standard error."""
+"""Checks that a run's mail and outcome are the same, whatever is wrong with standard error."""
+import itertools
 import os
 import socket
 import subprocess
+import time
 
 from beacons import NOMINAL, SAFE, beacon, write_capture
 from fake_relay import Relay
-from streams import full_pipe
+from streams import full_pipe, sending, wait_for_mails
 
 write_capture("north.cap", [beacon(1, NOMINAL), beacon(2, SAFE)])
 
@@ -76,3 +78,22 @@ with start(relay.address, "--verbose", writer) as program:
     assert any(line.startswith(b"Sent 2 mails.") for line in program.stdout)
     shown = reader.read()[size:]
     assert shown.count(b"* connecting") == 2 and shown.endswith(b"< 250 queued\n> QUIT\n"), shown
+
+# No warning or refusal holds up the mail that comes after it, with or without --verbose. Without
+# it, the run waits for its reader in the end, so that none of them is lost.
+TROUBLES = {
+    "a refusal": ("--to bo@example.com", subprocess.DEVNULL, b"450 mailbox"),
+    "the history": ("--history gone/past", subprocess.DEVNULL, b"Run it again"),
+    "lost output": ("", closed_pipe, b"output was lost"),
+}
+for (name, (options, output, words)), option in itertools.product(TROUBLES.items(), ["", "--verbose"]):
+    relay = Relay("off")
+    relay.refused = {"bo@example.com"}
+    reader, writer, size = full_pipe()
+    with sending("north.cap", relay, f"{options} {option}", output, writer) as program:
+        os.close(writer)
+        wait_for_mails(relay, 2, (name, option))
+        if (name, option) == ("a refusal", ""):
+            time.sleep(6)
+        assert words in reader.read(), (name, option)
+        assert program.wait(30) == (0 if name == "lost output" else 1), (name, option)
