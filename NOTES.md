@@ -27,6 +27,7 @@
 12. `--verbose` changes nothing that's sent, logged or recorded, and neither standard output nor the
     exit code, even if standard error is closed or full. Without it, none of its lines are shown.
 13. If `send` exits with 0, the history that it was given has all that the run had to record.
+14. Waiting for a turn at the sent log or the history never makes mail wait for standard error.
 
 README.md gives the clock resets for which the frames can't ensure the first two.
 
@@ -78,6 +79,10 @@ README.md gives the clock resets for which the frames can't ensure the first two
   that's empty.
 - Runs that share a sent log take turns. If the log can't be opened, nothing is sent. If it then can't
   be written, the run warns and carries on.
+- A run that has waited 10 seconds for its turn says "waiting for the sent log" or "waiting for the
+  history" on standard error, and goes on waiting.
+- The mail never waits for standard error. Lines that it has no room for are kept in order until it
+  has. Without `--verbose`, `send` waits for them to be read before it exits.
 
 ### With `--history`
 
@@ -126,6 +131,5 @@ README.md gives the clock resets for which the frames can't ensure the first two
   came is shown, without a last CR.
 - With `--user`, `(hidden)` stands for the name and password, for all of a reply's line after its
   code, and for the whole of a line that doesn't begin with a code.
-- The mail never waits for standard error. Lines that it has no room for, including errors and
-  warnings, are kept in order until it has. Once the run is over, they're dropped if it takes nothing
-  for 5 seconds.
+- Once the run is over, the lines that are still kept for standard error, including errors and
+  warnings, are dropped if it takes nothing for 5 seconds.

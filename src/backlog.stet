@@ -7,9 +7,6 @@ import unix { Stderr }
 
 const retry_interval = 100ms
 
-// The reader may be waiting for the program to exit, so the last wait has to end.
-const last_wait = 5s
-
 pub shared type Backlog { stream: net.ConnId, unwritten: List<u8> = [] }
 
 pub fn open() -> Backlog? {
@@ -34,7 +31,7 @@ pub fn keep_retrying() {
   while tasks.sleep(retry_interval) is :woke { _ = Stderr.write([]) }
 }
 
-// Writes the rest, for as long as the reader keeps taking it.
-pub fn finish(backlog: Backlog) {
-  _ = net.write_counted(backlog.stream, backlog.unwritten, last_wait)
+// Writes the rest, unless the reader takes nothing for all of `patience`.
+pub fn finish(backlog: Backlog, patience: Duration) {
+  _ = net.write_counted(backlog.stream, backlog.unwritten, patience)
 }

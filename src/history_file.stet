@@ -7,6 +7,7 @@ import io
 import ./capture { Capture }
 import ./history { History }
 import ./pass { PassMail }
+import ./wait_notice { WaitNotice }
 
 const first_line = "beacon-mail history\n"
 const checksum_size = 4
@@ -38,7 +39,7 @@ pub fn record(path: Path, captures: [Capture], written: Moment) -> Prepared {
 
   refuse_special_file(path)
   var mail: PassMail? = none, was_new = false
-  {
+  with Log = WaitNotice { waiting_for: "the history" } {
     // `update` would refuse a link into a missing folder too, but it advises removing the link.
     _ = resolve_link(path)
     io.update(path, saved => {

@@ -393,6 +393,23 @@ test "two stations' runs at once give one alert, and both are recorded" with sce
   })
 }
 
+test "a run that waits long for the history says only what it's waiting for" with scenarios {
+  on_machine(() => {
+    write_file("north.cap", file_of(entry()))
+    write_file("south.cap", file_of([at(20, 3, safe)]))
+    commands = [
+      send_command(),
+      send_command("--history past --sent-log south.log").replace("north", "south"),
+    ]
+    set_disk_fault(:slow(15s))
+    first = scenarios.start_command(commands[0])
+    scenarios.wait(1s)
+    second = scenarios.start_command(commands[1])
+    expect (first.wait_for_exit(1h), second.wait_for_exit(1h)) == (0, 0)
+    expect (first.stderr(), second.stderr()) == ("", "beacon-mail: waiting for the history\n")
+  })
+}
+
 test "runs take turns, wherever one of them is paused" with scenarios {
   on_machine(() => {
     write_file("north.cap", file_of(entry()))

@@ -1,5 +1,6 @@
 // The command line: reads a pass's capture files, and sends or prints its mail.
 import cli
+import file_details
 import io
 import printf
 import settings
@@ -15,6 +16,9 @@ import ./login { Login }
 import ./pass { PassMail }
 import ./relay { Encryption, Relay, Sender }
 import ./sent_file { SentFile }
+
+// A transcript can fill a pipe whose reader is waiting for the program to exit.
+const last_wait_if_verbose = 5s
 
 // Decodes a pass's beacon frames, and mails the team its safe-mode alerts and then its digest.
 type Command =
@@ -255,7 +259,10 @@ fn print_subjects(mail: PassMail) {
   print_progress((mail.alerts + [mail.digest]).map(letter => letter.subject).join("\n"))
 }
 
-fn send(files: [cli.File], options: SendOptions) {
+// `Log` is left out of this list, since a line of it would go around the backlog and could block.
+fn send(files: [cli.File], options: SendOptions)
+    uses Clock, Log.implement, Random, Stderr, Stdout, Timer, file_details.resolve_link, files,
+      network, settings, tasks {
   // It succeeds only if the whole team has all the mail.
   claim if succeeds {
     any delivery.deliver(_, team) returned served {
@@ -272,9 +279,6 @@ fn send(files: [cli.File], options: SendOptions) {
 
   // Any other way to print ends the program if its output is closed.
   claim never uses Stdout except [io.write_stdout]
-
-  // Any other way to write to standard error goes around the backlog, and could block the mail.
-  claim never uses Log except [io.print_error]
 
   credentials = read_login(options)
   Prepared { mail, is_unrecorded } = prepare_mail(files, options)
@@ -342,15 +346,14 @@ fn main() -> u8 {
   }
 
   command = cli.read<Command>("beacon-mail") catch e { return cli.report(e) }
-  is_verbose = command is :send(_, options) and options.verbose
-  if not is_verbose { return run_and_report(command) }
+  :send(_, options) = command else return run_and_report(command)
 
-  // The transcript can fill standard error, so errors and warnings have to join the backlog too.
+  // No line on standard error may hold up this run's mail, or the run that's next at the sent log.
   var errors = backlog.open() else return run_and_report(command)
   exit_code = with Stderr = edit errors {
     tasks.cancel_when(() => run_and_report(command), () => backlog.keep_retrying())
   }
 
-  backlog.finish(errors)
+  backlog.finish(errors, if options.verbose { last_wait_if_verbose } else { forever })
   exit_code
 }

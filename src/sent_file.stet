@@ -4,6 +4,7 @@
 import io
 import ./delivery { Email, SentLog }
 import ./letter { Letter }
+import ./wait_notice { WaitNotice }
 
 pub type SentFile {
   appender: io.Appender,
@@ -22,7 +23,7 @@ pub fn open(path: Path) -> SentFile {
   // Nor does it change the file in any other way, since it may turn out not to be a sent log.
   claim never uses files except [io.open_appender, files.read]
 
-  appender = io.open_appender(path)
+  appender = with Log = WaitNotice { waiting_for: "the sent log" } { io.open_appender(path) }
   text = appender.file.read_all().utf8_lossy()
   if not is_sent_log(text) { fail NotASentLog { name: appender.file.name } }
 
