@@ -1,8 +1,35 @@
 """Streams whose reader has paused, and runs that write to them."""
 import contextlib
 import os
+import socket
 import subprocess
 import time
+import tty
+
+
+def socket_pair():
+    reader, writer = socket.socketpair()
+    writer.setsockopt(socket.SOL_SOCKET, socket.SO_SNDBUF, 4096)
+    return reader.detach(), writer.detach()
+
+
+def terminal():
+    reader, writer = os.openpty()
+    tty.setraw(writer)
+    return reader, writer
+
+
+# Each returns the end to read and the end to write.
+KINDS = [os.pipe, socket_pair, terminal]
+
+
+def read_to_end(reader):
+    shown = b""
+    with contextlib.suppress(OSError):  # That's how a terminal ends.
+        while piece := os.read(reader, 65536):
+            shown += piece
+    os.close(reader)
+    return shown
 
 
 def fill(writer):
