@@ -27,7 +27,8 @@
 12. `--verbose` changes nothing that's sent, logged or recorded, and neither standard output nor the
     exit code, even if standard error is closed or full. Without it, none of its lines are shown.
 13. If `send` exits with 0, the history that it was given has all that the run had to record.
-14. Waiting for a turn at the sent log or the history never makes mail wait for standard error.
+14. A run whose mail is done never holds up another, and waiting for a turn at the sent log or the
+    history never makes mail wait for standard error.
 
 README.md gives the clock resets for which the frames can't ensure the first two.
 
@@ -83,6 +84,8 @@ README.md gives the clock resets for which the frames can't ensure the first two
   history" on standard error, and goes on waiting.
 - The mail never waits for standard error. Lines that it has no room for are kept in order until it
   has. Without `--verbose`, `send` waits for them to be read before it exits.
+- If standard output and standard error are one stream, the kept lines are written ahead of the
+  subjects or the closing line, and the run waits for its reader to take them all.
 
 ### With `--history`
 

@@ -7,7 +7,7 @@ import settings
 import system
 import tasks
 import unix { Stderr }
-import ./backlog
+import ./backlog { KeptLines }
 import ./capture { Capture }
 import ./delivery { Email, Mailer, SentLog }
 import ./history_file { Prepared }
@@ -250,7 +250,7 @@ fn open_sent_log(named: cli.File?, captures: [cli.File]) -> SentFile {
 
 // The mail matters more than what's printed about it, so output that's lost is only a warning.
 fn print_progress(lines: Str) {
-  io.write_stdout("{lines}\n") catch e {
+  io.write_stdout(concat([KeptLines.take_for_output(), lines, "\n"])) catch e {
     io.print_error("beacon-mail: warning: output was lost: {e}")
   }
 }
@@ -259,10 +259,38 @@ fn print_subjects(mail: PassMail) {
   print_progress((mail.alerts + [mail.digest]).map(letter => letter.subject).join("\n"))
 }
 
+// Returns how many mails it sent. Other runs with the same sent log wait until it has ended.
+fn send_in_turn(
+  mail: PassMail,
+  team: [Email],
+  mailer: Relay,
+  log_file: cli.File?,
+  files: [cli.File],
+) -> Int {
+  proved require pass.has_distinct_keys(mail)
+
+  // A reader of the output could make those runs wait for ever.
+  claim never uses Stdout
+
+  var log = open_sent_log(log_file, files) catch io.Error(e) {
+    fail Failure.not_started("can't open the sent log: {e}")
+  }
+
+  with Mailer = mailer, SentLog = edit log {
+    served = delivery.deliver(mail, team) catch e { fail Failure.incomplete(e.reason) }
+    missed = team.filter(member => not served.has(member))
+    if not missed.is_empty() {
+      fail Failure.incomplete("not all of the mail was sent to {missed.join(", ")}")
+    }
+  }
+
+  log.new_letter_count
+}
+
 // `Log` is left out of this list, since a line of it would go around the backlog and could block.
 fn send(files: [cli.File], options: SendOptions)
-    uses Clock, Log.implement, Random, Stderr, Stdout, Timer, file_details.resolve_link, files,
-      network, settings, tasks {
+    uses Clock, KeptLines, Log.implement, Random, Stderr, Stdout, Timer, file_details.resolve_link,
+      files, network, settings, tasks {
   // It succeeds only if the whole team has all the mail.
   claim if succeeds {
     any delivery.deliver(_, team) returned served {
@@ -288,10 +316,6 @@ fn send(files: [cli.File], options: SendOptions)
   // The operator learns of safe mode here even if the relay turns out to be down.
   print_subjects(mail)
 
-  var log = open_sent_log(options.sent_log, files) catch io.Error(e) {
-    fail Failure.not_started("can't open the sent log: {e}")
-  }
-
   mailer = Relay {
     address: options.relay,
     encryption: options.tls,
@@ -300,15 +324,8 @@ fn send(files: [cli.File], options: SendOptions)
     is_verbose: options.verbose,
   }
 
-  with Mailer = mailer, SentLog = edit log {
-    served = delivery.deliver(mail, team) catch e { fail Failure.incomplete(e.reason) }
-    missed = team.filter(member => not served.has(member))
-    if not missed.is_empty() {
-      fail Failure.incomplete("not all of the mail was sent to {missed.join(", ")}")
-    }
-  }
-
-  print_progress("Sent {log.new_letter_count.with_noun("mail", "mails")}. Nothing is left to send.")
+  sent_count = send_in_turn(mail, team, mailer, options.sent_log, files)
+  print_progress("Sent {sent_count.with_noun("mail", "mails")}. Nothing is left to send.")
   if is_unrecorded {
     fail Failure.incomplete("this run still has to be recorded in the history")
   }
@@ -350,7 +367,7 @@ fn main() -> u8 {
 
   // No line on standard error may hold up this run's mail, or the run that's next at the sent log.
   var errors = backlog.open() else return run_and_report(command)
-  exit_code = with Stderr = edit errors {
+  exit_code = with Stderr, KeptLines = edit errors {
     tasks.cancel_when(() => run_and_report(command), () => backlog.keep_retrying())
   }
 
