@@ -30,6 +30,7 @@ class Relay:
         self.trickles = False  # whether its replies go a byte at a time
         self.last_words = {}  # bytes to send before it hangs up, by "greeting" or a command's verb
         self.before_confirming = lambda mail: None  # called with each mail that it's accepting
+        self.conversations = []  # the commands of each connection
         self.logins = []
         self.mails = []  # (recipients, message)
         self.listener = socket.create_server(("127.0.0.1", 0))
@@ -55,6 +56,7 @@ class Relay:
         return context.wrap_socket(connection, server_side=True)
 
     def converse(self, connection):
+        self.conversations.append([])
         if self.tls == "implicit":
             connection = self.secure(connection)
         lines, recipients = connection.makefile("rb"), []
@@ -80,6 +82,7 @@ class Relay:
             return hang_up("greeting")
         reply(self.overrides.get("greeting", "220 ready"))
         while line := lines.readline().decode().strip():
+            self.conversations[-1].append(line)
             verb = line.split()[0]
             if verb in self.last_words:
                 return hang_up(verb)

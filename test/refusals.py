@@ -1,5 +1,8 @@
 #!/usr/bin/env python3
 """Checks that each recipient who isn't sent a mail is reported with the reply that they got."""
+import itertools
+import os
+
 from beacons import NOMINAL, SAFE, beacon, run, write_capture
 from fake_relay import PASSWORD, Relay, make_certificate
 
@@ -38,3 +41,44 @@ for extensions in EXTENSIONS:
                 f"{NOT_SENT}{CY}: the relay said 450 {for_cy}\n"
                 f"beacon-mail: not all of the mail was sent to {BO}, {CY}\n",
             ), outcome
+
+
+def reasons_in(errors):
+    """Returns what each recipient is told about the alert."""
+    lines = [line.removeprefix(NOT_SENT) for line in errors.splitlines() if NOT_SENT in line]
+    pairs = [line.split(": ", 1) for line in lines]
+    return [(member, reason) for members, reason in pairs for member in members.split(", ")]
+
+
+def reasons_due(replies, last_reply, asked):
+    """A refusal of a recipient is theirs alone. One of the mail, or a 421, is for all the rest."""
+    closing = [member for member in asked if replies.get(member, "").startswith("421")]
+    heard = asked[: asked.index(closing[0])] if closing else asked
+    for_rest = replies[closing[0]] if closing else last_reply
+    for member in TEAM:
+        if member not in asked and not closing:
+            yield member, "the relay would take no more recipients"
+        elif reply := (member in heard and replies.get(member)) or for_rest:
+            yield member, f"the relay said {reply}"
+
+
+# Every mix of replies. A 552 can mean "too many recipients", so that the next isn't asked about.
+relay = Relay("off")
+failures = []
+for extensions, last_stage, codes in itertools.product(
+    EXTENSIONS, [None, "DATA", "message"], itertools.product([None, 550, 450, 552, 421], repeat=3)
+):
+    replies = {member: f"{code} not {member[:2]}" for member, code in zip(TEAM, codes) if code}
+    last_reply = last_stage and "554 not this mail"
+    relay.extensions, earlier = extensions, len(relay.conversations)
+    relay.overrides = {f"RCPT TO:<{member}": reply for member, reply in replies.items()}
+    if last_stage:
+        relay.overrides[last_stage] = last_reply
+    exit_code, errors = send(relay)
+    os.remove(f"{relay.address}.log")
+
+    asked = [member for member in TEAM if f"RCPT TO:<{member}>" in relay.conversations[earlier]]
+    due = list(reasons_due(replies, last_reply, asked))
+    if (exit_code, reasons_in(errors)) != (1 if due else 0, due):
+        failures.append((extensions, relay.overrides, errors))
+assert not failures, f"{len(failures)} mixes were misreported, such as {failures[0]}"
