@@ -29,6 +29,7 @@
 13. If `send` exits with 0, the history that it was given has all that the run had to record.
 14. A run whose mail is done never holds up another, and waiting for a turn at the sent log or the
     history never makes mail wait for standard error.
+15. A refusal is reported only for those whom it was given for.
 
 README.md gives the clock resets for which the frames can't ensure the first two.
 
@@ -65,6 +66,10 @@ README.md gives the clock resets for which the frames can't ensure the first two
 - If any capture can't be read, nothing is sent.
 - A recipient whose alert is refused gets the other alerts but not the digest, and everyone else's
   mail goes on. Any other trouble with the relay ends the run. Nothing is retried within a run.
+- Each recipient who isn't sent a mail gets a line with their own refusal, or else with that of the
+  mail or the connection. If nobody is sent it, and all for the same reason, they share one line.
+  Anyone who's left once the relay has too many recipients gets "the relay would take no more
+  recipients".
 - If the relay never confirms a mail, or the run dies before logging it, the next run sends it again
   with the same Message-ID.
 - With `--user`, a refusal is reported by its code alone, since the relay's text may repeat the

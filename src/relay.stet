@@ -16,6 +16,8 @@ const reply_timeout = 1m
 // The relay already has the mail by then, so giving up early invites a second copy (RFC 5321).
 const final_reply_timeout = 10m
 
+const not_asked = "the relay would take no more recipients"
+
 pub type Encryption = starttls | implicit | off
 
 // The relay is greeted with the sender's domain, which has stricter rules there than in an address.
@@ -76,14 +78,23 @@ fn Relay.hand_over(self, letter: Letter, to: [Email]) -> List<Email> {
   if ending is some(failure) {
     reason = @describe(session.client, failure)
     if not session.is_letter_refused(failure) { fail session.error(reason) }
-    report_refusal(letter, to.join(", "), reason)
+
+    // That reply may have been for just one of them, so anyone's own refusal comes first.
+    if session.client.refusals.all(refusal => @refusal_of(session, refusal.index) == reason) {
+      report_refusal(letter, to.join(", "), reason)
+    } else {
+      for index, member in to {
+        report_refusal(letter, member, @refusal_of(session, index) else reason)
+      }
+    }
+
     return []
   }
 
   var accepted = List<Email>()
   for index, member in to {
-    if session.client.refusals.first_where(refusal => refusal.index == index) is some(refusal) {
-      report_refusal(letter, member, @reply_text(refusal.raw_code, refusal.text))
+    if @refusal_of(session, index) is some(reason) {
+      report_refusal(letter, member, reason)
     } else {
       accepted.push(member)
     }
@@ -92,10 +103,21 @@ fn Relay.hand_over(self, letter: Letter, to: [Email]) -> List<Email> {
   accepted
 }
 
+// Says why the recipient at `index` was turned down, if they were.
+fn Relay.refusal_of(self, session: Session, index: Int) -> Text? {
+  refusal = try session.client.refusals.first_where(refusal => refusal.index == index)
+
+  // Once the relay has too many recipients, the client makes up a reply for those that are left.
+  if index >= session.asked_count { return not_asked }
+
+  @reply_text(refusal.raw_code, refusal.text)
+}
+
 spec fn is_worded_by(mailer: Relay, reason: Str) -> Bool {
-  (any Relay.describe(relay, _, _) returned text {
-    text == reason and (relay.login is none) == (mailer.login is none)
-  })
+  reason == not_asked
+    or (any Relay.describe(relay, _, _) returned text {
+      text == reason and (relay.login is none) == (mailer.login is none)
+    })
     or any Relay.reply_text(relay, _, _) returned text {
       text == reason and (relay.login is none) == (mailer.login is none)
     }
@@ -146,6 +168,7 @@ type Session {
   client: smtp.Client,
   transcript: Transcript,
   is_encrypted: Bool,
+  asked_count: Int = 0,  // how many of the recipients the relay has been asked about
   is_message_complete: Bool = false,
 }
 
@@ -197,7 +220,10 @@ fn Session.run(edit self, relay: Relay, subject: Str, message: Str) -> smtp.Fail
         step = @client.read(reply, edit out)
 
         // What the client writes as it fails is never sent.
-        if step is :need_input { @transcript.show_commands(out) }
+        if step is :need_input {
+          @transcript.show_commands(out)
+          @asked_count += out.split('\n').list().count(line => line.starts_with("RCPT "))
+        }
       }
       :start_tls => {
         secure(@connection, relay.address, @transcript)
