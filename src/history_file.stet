@@ -35,6 +35,14 @@ pub fn record(path: Path, captures: [Capture], written: Moment) -> Prepared {
     is_mail_of(captures, result.mail) and pass.has_distinct_keys(result.mail)
   }
 
+  // A run with frames counts as recorded only if the update worked, or the file already had just
+  // what the run would write.
+  claim if succeeds and not result.is_unrecorded and history.has_frames(captures) {
+    io.update returned _ or any add_run(saved, added, _) returned made {
+      added == captures and saved == made.contents[..]
+    }
+  }
+
   if not history.has_frames(captures) { return Prepared { mail: preview(path, captures, written) } }
 
   refuse_special_file(path)

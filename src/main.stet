@@ -201,6 +201,8 @@ fn prepare_mail(files: [cli.File], options: SendOptions) -> Prepared {
     is_mail_of(files, result.mail) and pass.has_distinct_keys(result.mail)
   }
 
+  claim if succeeds and options.history is not none { history_file.record returned result }
+
   // Without a history, nothing is recorded, and only reading the captures can fail.
   claim if options.history is none {
     history_file.record never called and (succeeds or read_pass failed _)
@@ -296,6 +298,11 @@ fn send(files: [cli.File], options: SendOptions)
     any delivery.deliver(_, team) returned served {
       every member in team { served.has(member) }
     }
+  }
+
+  // Nor does it succeed with a history, unless that has all that the run had to record.
+  claim if succeeds and options.history is not none {
+    any history_file.record(_, _, _) returned made { not made.is_unrecorded }
   }
 
   // Only the login, a capture file, the history or the sent log can keep the mail from reaching
