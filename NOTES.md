@@ -2,10 +2,7 @@
 
 ## Open questions about the spec
 
-1. **Should `--verbose` show a reply's text when there's a login?** The ticket asks for every command
-   and reply, but the password is never printed (rule 6), and a relay may repeat it in any reply. So
-   with `--user`, the credentials are hidden, and each line of a reply shows only its code.
-2. **Has a pass with a reset anything new to record, if the history is missing and can't be made?**
+1. **Has a pass with a reset anything new to record, if the history is missing and can't be made?**
    An empty history takes no break, so it could exit with 0. But the real one may be on a disk that's
    away, and without the break it can lose the next alert. So that run exits with 1 (rule 13).
 
@@ -21,8 +18,9 @@
    warns of it.
 8. Nothing that the sent log records is sent again, even if an older build wrote it.
 9. A file that is refused as a sent log or as a history is left unchanged.
-10. The history never costs anyone an alert. Whoever gets a digest has been sent one for every stay
-    that its pass heard, whatever order the runs came in and whichever of them failed.
+10. With a history, whoever gets a digest has been sent the alert of every stay that its pass heard,
+    as the history showed the stays at that run. It can show two stays as one, and so cost an alert,
+    if the recovery or reset between them isn't recorded in its place.
 11. Without `--history`, no run's mail depends on a history, and none is read or written.
 12. `--verbose` changes nothing that's sent, logged or recorded, and neither standard output nor the
     exit code, even if standard error is closed or full. Without it, none of its lines are shown.
@@ -31,7 +29,8 @@
     history never makes mail wait for standard error.
 15. A refusal is reported only for those whom it was given for.
 
-README.md gives the clock resets for which the frames can't ensure the first two.
+README.md gives the limits of the first two, and the ways in which the history can show two stays as
+one. It also gives the limits of what's said about standard error and output in rules 12 and 14.
 
 ## Other rules
 
@@ -83,8 +82,8 @@ README.md gives the clock resets for which the frames can't ensure the first two
   and a byte order mark is skipped. For any other file, the default log included, `send` prints the
   subjects, sends nothing and exits with 2. So it does for one of the run's own captures, even if
   that's empty.
-- Runs that share a sent log take turns. If the log can't be opened, nothing is sent. If it then can't
-  be written, the run warns and carries on.
+- Runs that share a sent log take turns. If the log can't be opened, nothing is sent. If it then
+  can't be written, the run warns and carries on.
 - A run that has waited 10 seconds for its turn says "waiting for the sent log" or "waiting for the
   history" on standard error, and goes on waiting.
 - The mail never waits for standard error. Lines that it has no room for are kept in order until it
@@ -131,13 +130,14 @@ README.md gives the clock resets for which the frames can't ensure the first two
 
 - `send` shows each line on standard error as it happens, and each error or warning follows the lines
   that led to it. A run that doesn't try to connect shows none.
-- `* connecting to HOST:PORT` comes before each attempt, `* encrypted` once the connection is secured,
-  and `* message: SUBJECT` in place of a mail's headers, text and final dot.
+- `* connecting to HOST:PORT` comes before each attempt, `* encrypted` once the connection is
+  secured, and `* message: SUBJECT` in place of a mail's headers, text and final dot.
 - A command is shown after `> ` just before it's sent, even if sending it then fails.
 - Each line of a reply is shown after `< ` once it's whole, with control characters replaced as in a
   refusal. It ends at LF or CR LF. If either side ends contact partway through one, the part that
   came is shown, without a last CR.
 - With `--user`, `(hidden)` stands for the name and password, for all of a reply's line after its
-  code, and for the whole of a line that doesn't begin with a code.
+  code, and for the whole of a line that doesn't begin with a code. A relay may repeat the password
+  in any reply.
 - Once the run is over, the lines that are still kept for standard error, including errors and
   warnings, are dropped if it takes nothing for 5 seconds.

@@ -30,6 +30,11 @@ To send it, put the relay's password in the environment variable `RELAY_PASSWORD
 if some mail is still to send or the run is still to be recorded (so run it again), and with 2 if a
 bad option or file stopped it before it sent anything.
 
+Runs that share a sent log or a history take turns, and one that has waited 10 seconds says what for.
+A full or paused standard error holds up no mail, unless the system won't let `send` open it a second
+time to write without waiting. A paused standard output does hold up that run's own mail, since the
+subjects are printed first. A run gives up its turn before it prints its closing line.
+
 ## Seeing the conversation
 
 To see how far a run gets, give `send` the option `--verbose`. It shows each command (`>`) and each
@@ -51,7 +56,8 @@ the password in any of them. The name and password that are sent are hidden too.
 
 The option changes nothing else about a run, even if standard error is closed or full. If its reader
 pauses, the mail goes on and the lines are kept for it. Once the run is over, any that are left,
-including errors and warnings, are dropped if it reads nothing for 5 seconds.
+including errors and warnings, are dropped if it reads nothing for 5 seconds. But with `2>&1`, a run
+that has sent all its mail waits for the reader, and its closing line follows the whole conversation.
 
 ## Remembering earlier passes
 
@@ -73,15 +79,17 @@ A missing or empty file is an empty history. One that can't be opened, isn't a h
 run's sent log or capture is refused and left unchanged. The command then prints what it would
 without the option, sends nothing and exits with 2.
 
-If only writing fails, as with a full or unmounted disk, `send` warns and still sends all its mail. If
-it had something new to record, it then exits with 1. **Run it again once the disk is mended,** since
-a later alert may be lost until then. The file grows by about 16 bytes a frame. It's replaced whole,
-so `send` has to be able to write in its folder. NOTES.md has the exact rules.
+If only writing fails, as with a full or unmounted disk, `send` warns and still sends all its mail.
+If it had something new to record, it then exits with 1. **Run it again once the disk is mended,**
+since a later alert may be lost until then. The file grows by about 16 bytes a frame. It's replaced
+whole, so `send` has to be able to write in its folder. NOTES.md has the exact rules.
 
-The history has four limits:
+The history has five limits:
 
 - **A recovery and a new entry that no recorded frame shows look like one stay,** so there's no new
   alert. Only the digest's new flags may hint at it.
+- **So do those around a run that couldn't be recorded,** until that run is repeated. That then sends
+  the missing alert, unless its pass had a reset (see below).
 - **A reset clock still alerts on each pass.** A run with a clock reset, or with any frame dated
   before 2000, gets the mail that it would without a history. It records only a break after the
   latest frame, which no stay crosses.
@@ -113,7 +121,7 @@ A watchdog reset can zero the spacecraft's clock. A step back of more than 3,600
 valid frame to the next in a capture is taken as a reset. Every station's frames that are nearer to
 the time after that step then come last, and the digest says that the clock was reset.
 
-The frames can't settle every order, so **an alert can still be missing or wrong** after:
+The frames can't settle every order, so **an alert can still be missing, extra or wrong** after:
 
 - **A step back of 3,600 seconds or less,** as when the clock is corrected, or reset twice within an
   hour. The frames stay in order of time. The digest warns under Stations of each capture that this
@@ -127,7 +135,20 @@ The frames can't settle every order, so **an alert can still be missing or wrong
   the other only what came after. The frames stay in order of time, and there's no warning of a
   reset.
 - **A later reset that repeats an entry's time and mode before.** The sent log takes it for the
-  earlier entry, so there's no alert, and only its pass's digest reports it.
+  earlier entry, whatever its flags, so there's no alert. Only its pass's digest reports it, and
+  that too can be missing (see below).
+
+## Other limits
+
+- **A capture left over from the last pass can lose an alert.** All of a run's files are taken as one
+  pass. Without a history, if the old file ends in safe mode and the new one begins in it, that's one
+  entry, even if the other station had heard a recovery. The digest is then dated from the old pass.
+- **A pass can get no mail at all.** A digest is known by its pass's frames. So a pass with just the
+  same frames as an earlier one, as can happen after a reset, gets neither alert nor digest. Nor does
+  a second silent pass get a digest, if the stations left their files untouched.
+- **A station that heard only noise isn't reported if its file comes late.** Running the pass again
+  with that file adds no valid frame, so there's no new digest, and the team never sees its count of
+  failed frames.
 
 ## What's proved, and what's tested
 
@@ -139,10 +160,13 @@ Proved for every input, with where each proof stops:
 - **Captures.** Reading a file gives every valid frame in it, in order, and no others. The count of
   damaged frames is exactly the one that NOTES.md describes.
 - **The command.** `send` makes its mail from every capture named, and its team is each address
-  named, once. After a valid command line, it exits with 0 only if the relay has accepted all the mail
-  for all of them, or the sent log says that it did before. Only trouble with the login, a capture,
-  the history or the sent log can end it before it tries to deliver the mail, and output that's lost
-  can't. That good ones are accepted is only tested, and so is what `preview` prints.
+  named, once. After a valid command line, it exits with 0 only if the relay has accepted all the
+  mail for all of them, or the sent log says that it did before. Only trouble with the login, a
+  capture, the history or the sent log can end it before it tries to deliver the mail, and output
+  that's lost can't. That good ones are accepted is only tested, and so is what `preview` prints.
+- **Recording.** With a history, `send` exits with 0 only if the run has no valid frame, the file's
+  update succeeded, or the run would change nothing in what was read from it. That the right bytes
+  are read and written is only tested.
 - **Resets.** A reset is found exactly when a capture steps back by more than 3,600 seconds. It's
   the largest such step, and on a tie the one from the later time.
 - **Alerts.** The merged timeline has each frame that any station heard, once, and no others. Those
@@ -164,10 +188,10 @@ Proved for every input, with where each proof stops:
   It's only tested that a recovery is recorded, so that the next entry gets its own alert. So are the
   recording of alerts and breaks, that a run has no extra alerts, the digest made with a history, and
   everything about the file.
-- **Order.** The digest isn't sent to anyone until the relay has accepted every alert for them, or the
-  sent log says that it did before.
-- **Nothing is left out.** Unless the relay can't be used or the run is interrupted, it's offered each
-  alert for everyone who lacks it, and then the digest for everyone who has all the alerts.
+- **Order.** The digest isn't sent to anyone until the relay has accepted every alert for them, or
+  the sent log says that it did before.
+- **Nothing is left out.** Unless the relay can't be used or the run is interrupted, it's offered
+  each alert for everyone who lacks it, and then the digest for everyone who has all the alerts.
 - **Nothing is repeated.** A run hands each mail to the relay at most once, and never for someone who
   the log says has it. What the relay accepts is passed to the log before the next mail goes, and
   nothing else is.
@@ -183,16 +207,18 @@ Proved for every input, with where each proof stops:
   tested.
 
 The proofs about sending stop at the SMTP conversation. It's only tested that the conversation
-carries the right mail, tells whom the relay accepted it for, and doesn't take one refused mail or
-recipient for a relay that can't be used. Those tests use simulated relays, and one on the loopback
-address with real TLS.
+carries the right mail, tells whom the relay accepted it for, reports each refusal for the right
+recipients, and doesn't take one refused mail or recipient for a relay that can't be used. Those
+tests use simulated relays, and one on the loopback address with real TLS.
 
 Checked at run time: each sign-in first checks that the connection is encrypted.
 
 The compiler keeps the password's text inside src/login.stet, which only hands it to the SMTP
 sign-in. The encoded command then passes through src/relay.stet on its way to the connection.
 
-The compiler also checks that `preview` writes no file.
+The compiler also checks that `preview` writes no file, that the function which holds the sent log
+prints nothing to standard output, and that the library's notice of a wait can't reach standard error
+from `send`. That a stuck standard error holds up nothing is only tested.
 
 Also only tested: the command line's parsing, refusing a file that isn't a sent log or a history, two
 runs at once, and runs that meet a crash, a power cut, a full disk or a failing relay. The mail for

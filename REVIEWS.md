@@ -1,5 +1,8 @@
 # Reviews
 
+Each review describes the program as it was then. Their four bugs have since been fixed, and a failed
+write of the history now exits with 1. README.md gives their other gaps as limits.
+
 ## 2027-01-07, after `--verbose`
 
 One bug was found. It loses no mail, but it can hold up the next pass's alerts.

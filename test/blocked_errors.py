@@ -86,7 +86,8 @@ TROUBLES = {
     "the history": ("--history gone/past", subprocess.DEVNULL, b"Run it again"),
     "lost output": ("", closed_pipe, b"output was lost"),
 }
-for (name, (options, output, words)), option in itertools.product(TROUBLES.items(), ["", "--verbose"]):
+for name, option in itertools.product(TROUBLES, ["", "--verbose"]):
+    options, output, words = TROUBLES[name]
     relay = Relay("off")
     relay.refused = {"bo@example.com"}
     reader, writer, size = full_pipe()
