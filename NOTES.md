@@ -1,11 +1,5 @@
 # Notes
 
-## Open questions about the spec
-
-1. **Has a pass with a reset anything new to record, if the history is missing and can't be made?**
-   An empty history takes no break, so it could exit with 0. But the real one may be on a disk that's
-   away, and without the break it can lose the next alert. So that run exits with 1 (rule 13).
-
 ## Rules that must always hold
 
 1. We get an alert for every entry into safe mode that either station heard.
@@ -107,6 +101,8 @@ one. It also gives the limits of what's said about standard error and output in 
   records only a *break* after the history's latest frame, if any. Both get the mail that they would
   without a history. The break goes there even if the run is late or repeated, or that frame is
   dated far ahead.
+- A run with only a break to record exits with 1 too if the history is missing and can't be made,
+  since the real one may be on a disk that's away.
 - The recorded frames and the run's go on one timeline. Two neighbors are *joined* if no break lies
   between them, and they're at most 3,600 seconds apart, or at most 86,400 with the counter going
   up. A *stay* is a whole series of joined frames in safe mode.
