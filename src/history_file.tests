@@ -306,6 +306,18 @@ test "an empty capture of the run is refused as the history" with scenarios {
   })
 }
 
+test "preview still prints the mail if its history is a capture by another name" with scenarios {
+  on_machine(() => {
+    expect run_command("preview north.cap --history ./north.cap") == CommandResult {
+      exit_code: 2,
+      stdout: silent_preview,
+      stderr: "beacon-mail: the history can't be one of the capture files\n",
+    }
+
+    expect read_file("north.cap") == ""
+  })
+}
+
 test "a history is refused as the sent log" with scenarios {
   on_machine(() => {
     _ = send(entry())

@@ -488,3 +488,54 @@ test "a warning about the sent log follows the conversation for its mail" with s
     }
   })
 }
+
+test "each 22 bytes of noise count as a failed frame, and so does any rest" with scenarios {
+  with_silent_pass(() => {
+    (north, south) = ("x".repeat(22), "x".repeat(23))
+    write_file("north.cap", north)
+    write_file("s.cap", south)
+    stdout = """
+      Subject: Pass digest: no valid frames
+
+      No valid frame was received.
+
+      Stations
+        north.cap  0 valid, 1 failed checksum
+        s.cap      0 valid, 2 failed checksum
+
+
+      """
+    expect run_command("preview north.cap s.cap") == CommandResult { stdout }
+    expect read_file("north.cap") == north and read_file("s.cap") == south
+  })
+}
+
+test "a missing capture or a bad option stops a send before it prints anything" with scenarios {
+  (options, error) = each(
+    ("east.cap", "\"east.cap\": no such file or folder"),
+    ("--to bo", "isn't an email address"),
+    ("--user ops", "--user can't be used with --tls off"),
+  )
+  with_silent_pass(() => {
+    run = run_command(send_command("--tls off {options}"))
+    expect (run.exit_code, run.stdout) == (2, "")
+    expect run.stderr.contains(error)
+    expect read_file("north") == ""
+  })
+}
+
+test "an empty capture is refused as the sent log, however it's spelled" with scenarios {
+  with_silent_pass(() => {
+    expect run_command(send_command("--tls off --sent-log ./north")) == CommandResult {
+      exit_code: 2,
+      stdout: "Pass digest: no valid frames\n",
+      stderr: "beacon-mail: the sent log can't be one of the capture files\n",
+    }
+
+    expect read_file("north") == ""
+  })
+}
+
+test "a sent log may have a byte order mark, and lines that end in CR LF" with scenarios {
+  check_log("team.log", "\u{feff}alert-1799280020-1 <ann@example.com>\r\n", 1, "relay")
+}
