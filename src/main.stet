@@ -2,17 +2,17 @@
 import cli
 import file_details
 import io
-import printf
 import settings
 import system
 import tasks
 import unix { Stderr }
 import ./backlog { KeptLines }
-import ./capture { Capture }
+import ./capture_file
 import ./delivery { Email, Mailer, SentLog }
+import ./failure { Failure }
 import ./history_file { Prepared }
-import ./letter { Letter }
 import ./login { Login }
+import ./output
 import ./pass { PassMail }
 import ./relay { Encryption, Relay, Sender }
 import ./sent_file { SentFile }
@@ -55,10 +55,6 @@ PreviewOptions is cli.Cli { history as "--history FILE" }
 type CaptureFiles = List<cli.File> where it.size > 0
 type Team = List<Email> where it.size > 0
 
-// `not_started` means that nothing was sent. `incomplete` means that mail may have been, but that
-// the run has to be repeated.
-type Failure = not_started(Text) | incomplete(Text)
-
 // A run delivers at most once: the mail of all the captures named, to all the addresses named.
 claim before delivery.deliver(mail, team) {
   delivery.deliver never called
@@ -71,19 +67,11 @@ claim never uses Mailer.send except [delivery.deliver]
 
 spec fn is_mail_of(files: [cli.File], mail: PassMail) -> Bool {
   (any pass.mail_for(captures, _) returned made {
-    made == mail and are_captures_of(files, captures)
+    made == mail and capture_file.are_captures_of(files, captures)
   })
     or any history_file.record(_, captures, _) returned made {
-      made.mail == mail and are_captures_of(files, captures)
+      made.mail == mail and capture_file.are_captures_of(files, captures)
     }
-}
-
-spec fn are_captures_of(files: [cli.File], captures: [Capture]) -> Bool {
-  captures.size == files.size and every i in 0..files.size { is_capture_of(files[i], captures[i]) }
-}
-
-spec fn is_capture_of(file: cli.File, found: Capture) -> Bool {
-  any io.read(path, _) returned bytes { path == file.path() and capture.is_read_from(found, bytes) }
 }
 
 // The team has each address once, whatever its case, and no others.
@@ -95,35 +83,6 @@ spec fn is_team_of(addresses: [Email], team: [Email]) -> Bool {
     and every j in 0..team.size {
       every i in 0..j { team[i].lower_ascii() != team[j].lower_ascii() }
     }
-}
-
-// Returns the captures, and when the last of them was written.
-fn read_pass(files: [cli.File]) -> (List<Capture>, Moment) {
-  claim if succeeds { are_captures_of(files, result.0) }
-
-  var captures = List<Capture>()
-  for at, file in files {
-    invariant captures.size == at and every i in 0..at { is_capture_of(files[i], captures[i]) }
-
-    found = read_capture(file) catch e { fail Failure.not_started("{e}") }
-    captures.push(found)
-  }
-
-  written = files.map(file => time_written(file)).max() else panic("a pass has a file")
-  (captures, written)
-}
-
-fn read_capture(file: cli.File) -> Capture {
-  claim if succeeds { is_capture_of(file, result) }
-
-  capture.read(printf.replace_control_chars(file.text()), io.read(file.path()))
-}
-
-// Anything without a time of its own, such as /dev/null, counts as new, since a second copy of a
-// digest does less harm than none.
-fn time_written(file: cli.File) -> Moment {
-  stat = io.stat(file.path()) catch _ { none }
-  if stat is some(found) and found.kind is :file { found.modified.moment() } else { Clock.now() }
 }
 
 // Calls `use` with the history's path, and says what's wrong if the file can't be the history.
@@ -147,28 +106,21 @@ fn with_history<T: Owned>(
   }
 }
 
-fn print_letter(letter: Letter) { Console.print("Subject: {letter.subject}\n\n{letter.body}") }
-
-fn print_mail(mail: PassMail) {
-  for alert in mail.alerts { print_letter(alert) }
-  print_letter(mail.digest)
-}
-
 fn preview(files: [cli.File], options: PreviewOptions) {
   claim never uses files except [files.read]
 
-  (captures, written) = read_pass(files)
-  named = options.history else return print_mail(pass.mail_for(captures, written))
+  (captures, written) = capture_file.read_pass(files)
+  named = options.history else return output.print_mail(pass.mail_for(captures, written))
   mail = with_history(
     named,
     files,
     path => history_file.preview(path, captures, written),
   ) catch failure {
-    print_mail(pass.mail_for(captures, written))
+    output.print_mail(pass.mail_for(captures, written))
     fail failure
   }
 
-  print_mail(mail)
+  output.print_mail(mail)
 }
 
 fn without_repeats(addresses: [Email]) -> List<Email> {
@@ -205,10 +157,10 @@ fn prepare_mail(files: [cli.File], options: SendOptions) -> Prepared {
 
   // Without a history, nothing is recorded, and only reading the captures can fail.
   claim if options.history is none {
-    history_file.record never called and (succeeds or read_pass failed _)
+    history_file.record never called and (succeeds or capture_file.read_pass failed _)
   }
 
-  (captures, written) = read_pass(files)
+  (captures, written) = capture_file.read_pass(files)
   named = options.history else return Prepared { mail: pass.mail_for(captures, written) }
   with_history(named, files, path => {
     is_log = is_same_place(path, sent_log_path(options.sent_log)) catch e {
@@ -221,7 +173,7 @@ fn prepare_mail(files: [cli.File], options: SendOptions) -> Prepared {
 
     history_file.record(path, captures, written)
   }) catch failure {
-    print_subjects(pass.mail_for(captures, written))
+    output.print_subjects(pass.mail_for(captures, written))
     fail failure
   }
 }
@@ -248,17 +200,6 @@ fn open_sent_log(named: cli.File?, captures: [cli.File]) -> SentFile {
   sent_file.open(path) catch sent_file.NotASentLog(e) {
     fail Failure.not_started("\"{e.name}\" isn't a sent log")
   }
-}
-
-// The mail matters more than what's printed about it, so output that's lost is only a warning.
-fn print_progress(lines: Str) {
-  io.write_stdout(concat([KeptLines.take_for_output(), lines, "\n"])) catch e {
-    io.print_error("beacon-mail: warning: output was lost: {e}")
-  }
-}
-
-fn print_subjects(mail: PassMail) {
-  print_progress((mail.alerts + [mail.digest]).map(letter => letter.subject).join("\n"))
 }
 
 // Returns how many mails it sent. Other runs with the same sent log wait until it has ended.
@@ -321,7 +262,7 @@ fn send(files: [cli.File], options: SendOptions)
   team = without_repeats(options.to)
 
   // The operator learns of safe mode here even if the relay turns out to be down.
-  print_subjects(mail)
+  output.print_subjects(mail)
 
   mailer = Relay {
     address: options.relay,
@@ -332,7 +273,7 @@ fn send(files: [cli.File], options: SendOptions)
   }
 
   sent_count = send_in_turn(mail, team, mailer, options.sent_log, files)
-  print_progress("Sent {sent_count.with_noun("mail", "mails")}. Nothing is left to send.")
+  output.print_progress("Sent {sent_count.with_noun("mail", "mails")}. Nothing is left to send.")
   if is_unrecorded {
     fail Failure.incomplete("this run still has to be recorded in the history")
   }
