@@ -2,10 +2,10 @@
 // and their CRC-32. It's only ever replaced whole, so a crash leaves the old file or the new one.
 import bytes
 import crc
-import file_details
 import io
 import ./capture { Capture }
 import ./history { History }
+import ./link
 import ./pass { PassMail }
 import ./wait_notice { WaitNotice }
 
@@ -49,7 +49,7 @@ pub fn record(path: Path, captures: [Capture], written: Moment) -> Prepared {
   var mail: PassMail? = none, was_new = false
   with Log = WaitNotice { waiting_for: "the history" } {
     // `update` would refuse a link into a missing folder too, but it advises removing the link.
-    _ = resolve_link(path)
+    _ = link.resolve(path)
     io.update(path, saved => {
       addition = add_run(saved, captures, written)
       (mail, was_new) = (addition.mail, addition.is_new)
@@ -93,14 +93,6 @@ fn read_saved(path: Path) -> List<u8>? {
 
 spec fn is_mail_of(captures: [Capture], mail: PassMail) -> Bool {
   any History.add_pass(_, added, _) returned made { added == captures and made == mail }
-}
-
-// Returns the file that a write to `path` would reach. A link into a missing folder fails with
-// `missing`, where the library says `denied`.
-pub fn resolve_link(path: Path) -> Path {
-  file_details.resolve_link(path) catch e {
-    fail if e.reason is :denied and io.stat(path) is none { io.error(path, :missing) } else { e }
-  }
 }
 
 // Reading a pipe or a device might never end.

@@ -8,6 +8,7 @@ import tasks
 import unix { Stderr }
 import ./backlog { KeptLines }
 import ./capture_file
+import ./clash
 import ./delivery { Email, Mailer, SentLog }
 import ./failure { Failure }
 import ./history_file { Prepared }
@@ -92,10 +93,7 @@ fn with_history<T: Owned>(
   use: fn(Path) -> T fails Failure | io.Error | history_file.NotAHistory,
 ) -> T {
   {
-    if captures.any(other => io.is_same_file(other.path(), file.path())) {
-      fail Failure.not_started("the history can't be one of the capture files")
-    }
-
+    clash.refuse_if_capture("the history", file.path(), captures)
     use(file.path())
   } catch e {
     fail match e {
@@ -163,14 +161,7 @@ fn prepare_mail(files: [cli.File], options: SendOptions) -> Prepared {
   (captures, written) = capture_file.read_pass(files)
   named = options.history else return Prepared { mail: pass.mail_for(captures, written) }
   with_history(named, files, path => {
-    is_log = is_same_place(path, sent_log_path(options.sent_log)) catch e {
-      fail Failure.not_started("can't open the history or the sent log: {e}")
-    }
-
-    if is_log {
-      fail Failure.not_started("the history can't be the sent log")
-    }
-
+    clash.refuse_if_sent_log(path, sent_log_path(options.sent_log))
     history_file.record(path, captures, written)
   }) catch failure {
     output.print_subjects(pass.mail_for(captures, written))
@@ -178,27 +169,16 @@ fn prepare_mail(files: [cli.File], options: SendOptions) -> Prepared {
   }
 }
 
-// Unlike `io.is_same_file` alone, this can tell before the file has been made, even through a link.
-fn is_same_place(first: Path, second: Path) -> Bool {
-  if io.is_same_file(first, second) { return true }
-
-  (one, other) = (place_of(first), place_of(second))
-  io.is_within(one, other) and io.is_within(other, one)
-}
-
-// Nothing can be made through a link into a missing folder, so it only clashes with itself.
-fn place_of(path: Path) -> Path {
-  history_file.resolve_link(path) catch io.Error { reason: :missing, .. } { path }
-}
-
-fn open_sent_log(named: cli.File?, captures: [cli.File]) -> SentFile {
-  path = sent_log_path(named)
-  if captures.any(file => io.is_same_file(file.path(), path)) {
-    fail Failure.not_started("the sent log can't be one of the capture files")
-  }
-
-  sent_file.open(path) catch sent_file.NotASentLog(e) {
-    fail Failure.not_started("\"{e.name}\" isn't a sent log")
+fn open_sent_log(path: Path, captures: [cli.File]) -> SentFile {
+  {
+    clash.refuse_if_capture("the sent log", path, captures)
+    sent_file.open(path)
+  } catch e {
+    fail match e {
+      Failure(failure) => failure
+      io.Error(reason) => Failure.not_started("can't open the sent log: {reason}")
+      sent_file.NotASentLog(file) => Failure.not_started("\"{file.name}\" isn't a sent log")
+    }
   }
 }
 
@@ -207,7 +187,7 @@ fn send_in_turn(
   mail: PassMail,
   team: [Email],
   mailer: Relay,
-  log_file: cli.File?,
+  sent_log: Path,
   files: [cli.File],
 ) -> Int {
   proved require pass.has_distinct_keys(mail)
@@ -215,10 +195,7 @@ fn send_in_turn(
   // A reader of the output could make those runs wait for ever.
   claim never uses Stdout
 
-  var log = open_sent_log(log_file, files) catch io.Error(e) {
-    fail Failure.not_started("can't open the sent log: {e}")
-  }
-
+  var log = open_sent_log(sent_log, files)
   with Mailer = mailer, SentLog = edit log {
     served = delivery.deliver(mail, team) catch e { fail Failure.incomplete(e.reason) }
     missed = team.filter(member => not served.has(member))
@@ -272,7 +249,7 @@ fn send(files: [cli.File], options: SendOptions)
     is_verbose: options.verbose,
   }
 
-  sent_count = send_in_turn(mail, team, mailer, options.sent_log, files)
+  sent_count = send_in_turn(mail, team, mailer, sent_log_path(options.sent_log), files)
   output.print_progress("Sent {sent_count.with_noun("mail", "mails")}. Nothing is left to send.")
   if is_unrecorded {
     fail Failure.incomplete("this run still has to be recorded in the history")
