@@ -15,13 +15,13 @@ const checksum_size = 4
 pub data NotAHistory {}
 
 // `is_unrecorded` means that the run had something new for the history, and couldn't write it.
-pub data Prepared { mail: PassMail, is_unrecorded: Bool = false }
+pub data Recording { mail: PassMail, is_unrecorded: Bool = false }
 
 // Returns the mail that `record` would, and writes nothing.
 pub fn preview(path: Path, captures: [Capture], written: Moment) -> PassMail {
   claim never uses files except [files.read]
   claim if succeeds {
-    is_mail_of(captures, result) and pass.has_distinct_keys(result)
+    is_made_by_history(captures, result) and pass.has_distinct_keys(result)
   }
 
   var known = decode(read_saved(path) else [])
@@ -29,10 +29,10 @@ pub fn preview(path: Path, captures: [Capture], written: Moment) -> PassMail {
 }
 
 // Adds a run to the history while other runs wait, and returns its mail.
-pub fn record(path: Path, captures: [Capture], written: Moment) -> Prepared {
+pub fn record(path: Path, captures: [Capture], written: Moment) -> Recording {
   claim never uses files except [files.read, io.update]
   claim if succeeds {
-    is_mail_of(captures, result.mail) and pass.has_distinct_keys(result.mail)
+    is_made_by_history(captures, result.mail) and pass.has_distinct_keys(result.mail)
   }
 
   // A run with frames counts as recorded only if the update worked, or the file already had just
@@ -43,7 +43,9 @@ pub fn record(path: Path, captures: [Capture], written: Moment) -> Prepared {
     }
   }
 
-  if not history.has_frames(captures) { return Prepared { mail: preview(path, captures, written) } }
+  if not history.has_frames(captures) {
+    return Recording { mail: preview(path, captures, written) }
+  }
 
   refuse_special_file(path)
   var mail: PassMail? = none, was_new = false
@@ -68,10 +70,10 @@ pub fn record(path: Path, captures: [Capture], written: Moment) -> Prepared {
     }
 
     io.print_error("beacon-mail: warning: this run may be missing from the history: {e}{advice}")
-    return Prepared { mail: addition.mail, is_unrecorded }
+    return Recording { mail: addition.mail, is_unrecorded }
   }
 
-  Prepared { mail: mail else panic("the update has made the mail") }
+  Recording { mail: mail else panic("the update has made the mail") }
 }
 
 data Addition { mail: PassMail, contents: List<u8>, is_new: Bool }
@@ -91,7 +93,7 @@ fn read_saved(path: Path) -> List<u8>? {
   io.read(path) catch io.Error { reason: :missing, .. } { none }
 }
 
-spec fn is_mail_of(captures: [Capture], mail: PassMail) -> Bool {
+spec fn is_made_by_history(captures: [Capture], mail: PassMail) -> Bool {
   any History.add_pass(_, added, _) returned made { added == captures and made == mail }
 }
 

@@ -1,4 +1,4 @@
-// The command line: reads a pass's capture files, and sends or prints its mail.
+// The command line: its options, the steps of `send` and `preview`, and the exit code.
 import cli
 import file_details
 import io
@@ -11,10 +11,11 @@ import ./capture_file
 import ./clash
 import ./delivery { Email, Mailer, SentLog }
 import ./failure { Failure }
-import ./history_file { Prepared }
+import ./history_file
 import ./login { Login }
 import ./output
 import ./pass { PassMail }
+import ./prepare { Prepared }
 import ./relay { Encryption, Relay, Sender }
 import ./sent_file { SentFile }
 
@@ -60,20 +61,11 @@ type Team = List<Email> where it.size > 0
 claim before delivery.deliver(mail, team) {
   delivery.deliver never called
     and any cli.read<Command>(_, _, _, _, _) returned :send(files, options) {
-      is_mail_of(files, mail) and is_team_of(options.to, team)
+      prepare.is_mail_of(files, mail) and is_team_of(options.to, team)
     }
 }
 
 claim never uses Mailer.send except [delivery.deliver]
-
-spec fn is_mail_of(files: [cli.File], mail: PassMail) -> Bool {
-  (any pass.mail_for(captures, _) returned made {
-    made == mail and capture_file.are_captures_of(files, captures)
-  })
-    or any history_file.record(_, captures, _) returned made {
-      made.mail == mail and capture_file.are_captures_of(files, captures)
-    }
-}
 
 // The team has each address once, whatever its case, and no others.
 spec fn is_team_of(addresses: [Email], team: [Email]) -> Bool {
@@ -86,39 +78,10 @@ spec fn is_team_of(addresses: [Email], team: [Email]) -> Bool {
     }
 }
 
-// Calls `use` with the history's path, and says what's wrong if the file can't be the history.
-fn with_history<T: Owned>(
-  file: cli.File,
-  captures: [cli.File],
-  use: fn(Path) -> T fails Failure | io.Error | history_file.NotAHistory,
-) -> T {
-  {
-    clash.refuse_if_capture("the history", file.path(), captures)
-    use(file.path())
-  } catch e {
-    fail match e {
-      Failure(failure) => failure
-      io.Error(reason) => Failure.not_started("can't open the history: {reason}")
-      history_file.NotAHistory(_) => Failure.not_started("\"{file.text()}\" isn't a history")
-    }
-  }
-}
-
 fn preview(files: [cli.File], options: PreviewOptions) {
   claim never uses files except [files.read]
 
-  (captures, written) = capture_file.read_pass(files)
-  named = options.history else return output.print_mail(pass.mail_for(captures, written))
-  mail = with_history(
-    named,
-    files,
-    path => history_file.preview(path, captures, written),
-  ) catch failure {
-    output.print_mail(pass.mail_for(captures, written))
-    fail failure
-  }
-
-  output.print_mail(mail)
+  output.print_mail(prepare.for_preview(files, options.history))
 }
 
 fn without_repeats(addresses: [Email]) -> List<Email> {
@@ -141,32 +104,6 @@ fn read_login(options: SendOptions) -> Login? {
   credentials =
     login.for_user(user) else fail Failure.not_started("--user needs RELAY_PASSWORD to be set")
   credentials
-}
-
-fn sent_log_path(named: cli.File?) -> Path { named?.path() else "sent-mail.log" }
-
-// Makes the pass's mail, and records the run if there's a history.
-fn prepare_mail(files: [cli.File], options: SendOptions) -> Prepared {
-  claim if succeeds {
-    is_mail_of(files, result.mail) and pass.has_distinct_keys(result.mail)
-  }
-
-  claim if succeeds and options.history is not none { history_file.record returned result }
-
-  // Without a history, nothing is recorded, and only reading the captures can fail.
-  claim if options.history is none {
-    history_file.record never called and (succeeds or capture_file.read_pass failed _)
-  }
-
-  (captures, written) = capture_file.read_pass(files)
-  named = options.history else return Prepared { mail: pass.mail_for(captures, written) }
-  with_history(named, files, path => {
-    clash.refuse_if_sent_log(path, sent_log_path(options.sent_log))
-    history_file.record(path, captures, written)
-  }) catch failure {
-    output.print_subjects(pass.mail_for(captures, written))
-    fail failure
-  }
 }
 
 fn open_sent_log(path: Path, captures: [cli.File]) -> SentFile {
@@ -226,15 +163,16 @@ fn send(files: [cli.File], options: SendOptions)
   // Only the login, a capture file, the history or the sent log can keep the mail from reaching
   // `deliver`.
   claim read_login called
-  claim after read_login(_) returned _ { prepare_mail called }
-  claim after prepare_mail(_, _) returned _ { open_sent_log called }
+  claim after read_login(_) returned _ { prepare.for_sending called }
+  claim after prepare.for_sending(_, _, _) returned _ { open_sent_log called }
   claim after open_sent_log(_, _) returned _ { delivery.deliver called }
 
   // Any other way to print ends the program if its output is closed.
   claim never uses Stdout except [io.write_stdout]
 
   credentials = read_login(options)
-  Prepared { mail, is_unrecorded } = prepare_mail(files, options)
+  sent_log: Path = options.sent_log?.path() else "sent-mail.log"
+  Prepared { mail, is_unrecorded } = prepare.for_sending(files, options.history, sent_log)
   prove pass.has_distinct_keys(mail)
   team = without_repeats(options.to)
 
@@ -249,7 +187,7 @@ fn send(files: [cli.File], options: SendOptions)
     is_verbose: options.verbose,
   }
 
-  sent_count = send_in_turn(mail, team, mailer, sent_log_path(options.sent_log), files)
+  sent_count = send_in_turn(mail, team, mailer, sent_log, files)
   output.print_progress("Sent {sent_count.with_noun("mail", "mails")}. Nothing is left to send.")
   if is_unrecorded {
     fail Failure.incomplete("this run still has to be recorded in the history")
