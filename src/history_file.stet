@@ -14,8 +14,12 @@ const checksum_size = 4
 
 pub data NotAHistory {}
 
-// `is_unrecorded` means that the run had something new for the history, and couldn't write it.
-pub data Recording { mail: PassMail, is_unrecorded: Bool = false }
+// `is_new` means that the run had something to add to the file.
+pub data WriteFailure { reason: io.Error, is_new: Bool }
+
+pub data Recording { mail: PassMail, failure: WriteFailure? = none }
+
+pub fn Recording.is_unrecorded(self) -> Bool { @failure is some(failure) and failure.is_new }
 
 // Returns the mail that `record` would, and writes nothing.
 pub fn preview(path: Path, captures: [Capture], written: Moment) -> PassMail {
@@ -37,10 +41,9 @@ pub fn record(path: Path, captures: [Capture], written: Moment) -> Recording {
 
   // A run with frames counts as recorded only if the update worked, or the file already had just
   // what the run would write.
-  claim if succeeds and not result.is_unrecorded and history.has_frames(captures) {
-    io.update returned _ or any add_run(saved, added, _) returned made {
-      added == captures and saved == made.contents[..]
-    }
+  claim if succeeds and not result.is_unrecorded() and history.has_frames(captures) {
+    io.update returned _
+      or any add_run(saved, added, _) returned made { added == captures and saved == made.1[..] }
   }
 
   if not history.has_frames(captures) {
@@ -48,44 +51,55 @@ pub fn record(path: Path, captures: [Capture], written: Moment) -> Recording {
   }
 
   refuse_special_file(path)
-  var mail: PassMail? = none, was_new = false
-  with Log = WaitNotice { waiting_for: "the history" } {
-    // `update` would refuse a link into a missing folder too, but it advises removing the link.
-    _ = link.resolve(path)
-    io.update(path, saved => {
-      addition = add_run(saved, captures, written)
-      (mail, was_new) = (addition.mail, addition.is_new)
-      addition.contents
-    })
-  } catch io.Error(e) {
-    // If the file can still be read, then only writing failed, which mustn't hold up the alerts.
-    addition = add_run(read_saved(path), captures, written)
-
-    // After a failed sync the run can be read back, but a power cut would still lose it.
-    is_unrecorded = was_new or addition.is_new
-    advice = if is_unrecorded {
-      ". Run it again, since a later alert may be lost until then."
-    } else {
-      ""
-    }
-
-    io.print_error("beacon-mail: warning: this run may be missing from the history: {e}{advice}")
-    return Recording { mail: addition.mail, is_unrecorded }
+  mail = update(path, captures, written) catch WriteFailure(failure) {
+    return carry_on_after(failure, path, captures, written)
   }
 
-  Recording { mail: mail else panic("the update has made the mail") }
+  Recording { mail }
 }
 
-data Addition { mail: PassMail, contents: List<u8>, is_new: Bool }
+// Returns the mail of the run that it saved.
+fn update(path: Path, captures: [Capture], written: Moment) -> PassMail {
+  var attempt: Addition? = none  // `io.update` takes only the new contents from its closure.
+  with Log = WaitNotice { waiting_for: "the history" } {
+    // `io.update` would refuse a link into a missing folder too, but it advises removing the link.
+    _ = link.resolve(path)
+    io.update(path, saved => {
+      (addition, contents) = add_run(saved, captures, written)
+      attempt = addition
+      contents
+    })
+  } catch io.Error(reason) {
+    fail WriteFailure { reason, is_new: attempt?.is_new else false }
+  }
 
-// Even a run with only a break to record is new to a missing file, which may be on a disk that's
-// away.
-fn add_run(saved: [u8]?, captures: [Capture], written: Moment) -> Addition {
+  attempt?.mail else panic("an update that succeeds has called its closure")
+}
+
+// If the file can still be read, then only writing failed, which mustn't hold up the alerts.
+fn carry_on_after(
+  failure: WriteFailure,
+  path: Path,
+  captures: [Capture],
+  written: Moment,
+) -> Recording {
+  (addition, _) = add_run(read_saved(path), captures, written)
+
+  // Neither reading tells by itself. The update may have failed before it read the file, and after
+  // a failed sync the run can be read back, though a power cut would still lose it.
+  is_new = failure.is_new or addition.is_new
+  Recording { mail: addition.mail, failure: WriteFailure { ..failure, is_new } }
+}
+
+data Addition { mail: PassMail, is_new: Bool }
+
+// Also returns the file's new contents. Even a run with only a break to record is new to a missing
+// file, which may be on a disk that's away.
+fn add_run(saved: [u8]?, captures: [Capture], written: Moment) -> (Addition, List<u8>) {
   var known = decode(saved else [])
   mail = known.add_pass(captures, written)
   contents = encode(known)
-  is_new = saved != contents[..]
-  Addition { mail, contents, is_new }
+  (Addition { mail, is_new: saved != contents[..] }, contents)
 }
 
 fn read_saved(path: Path) -> List<u8>? {

@@ -157,7 +157,7 @@ fn send(files: [cli.File], options: SendOptions)
 
   // Nor does it succeed with a history, unless that has all that the run had to record.
   claim if succeeds and options.history is not none {
-    any history_file.record(_, _, _) returned made { not made.is_unrecorded }
+    any history_file.record(_, _, _) returned made { not made.is_unrecorded() }
   }
 
   // Only the login, a capture file, the history or the sent log can keep the mail from reaching

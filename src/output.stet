@@ -1,6 +1,7 @@
 // Prints a pass's mail, and how far a run has got.
 import io
 import ./backlog { KeptLines }
+import ./history_file { WriteFailure }
 import ./letter { Letter }
 import ./pass { PassMail }
 
@@ -20,4 +21,15 @@ pub fn print_progress(lines: Str) {
 
 pub fn print_subjects(mail: PassMail) {
   print_progress((mail.alerts + [mail.digest]).map(letter => letter.subject).join("\n"))
+}
+
+pub fn warn_of(failure: WriteFailure) {
+  warning = "this run may be missing from the history: {failure.reason}"
+  advice = if failure.is_new {
+    ". Run it again, since a later alert may be lost until then."
+  } else {
+    ""
+  }
+
+  io.print_error("beacon-mail: warning: {warning}{advice}")
 }

@@ -28,7 +28,7 @@ pub fn for_sending(files: [cli.File], history: cli.File?, sent_log: Path) -> Pre
 
   claim if succeeds and history is not none {
     any history_file.record(_, _, _) returned made {
-      made.mail == result.mail and made.is_unrecorded == result.is_unrecorded
+      made.mail == result.mail and made.is_unrecorded() == result.is_unrecorded
     }
   }
 
@@ -40,7 +40,8 @@ pub fn for_sending(files: [cli.File], history: cli.File?, sent_log: Path) -> Pre
   prepare(files, history, output.print_subjects, (path, captures, written) => {
     clash.refuse_if_sent_log(path, sent_log)
     recording = history_file.record(path, captures, written)
-    Prepared { mail: recording.mail, is_unrecorded: recording.is_unrecorded }
+    if recording.failure is some(failure) { output.warn_of(failure) }
+    Prepared { mail: recording.mail, is_unrecorded: recording.is_unrecorded() }
   })
 }
 
