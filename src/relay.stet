@@ -9,6 +9,7 @@ import tls { Tls }
 import ./delivery { Email, Mailer, RelayError }
 import ./letter { Letter }
 import ./login { Login }
+import ./message { address_of }
 import ./transcript { Detail, Transcript }
 
 const reply_timeout = 1m
@@ -74,7 +75,7 @@ fn Relay.hand_over(self, letter: Letter, to: [Email]) -> List<Email> {
   claim if succeeds and not result.is_empty() { Session.run returned none }
 
   var session = @open_session(to)
-  ending = session.run(self, letter.subject, compose(letter, @sender, to))
+  ending = session.run(self, letter.subject, message.compose(letter, @sender, to))
   if ending is some(failure) {
     reason = @describe(session.client, failure)
     if not session.is_letter_refused(failure) { fail session.error(reason) }
@@ -136,31 +137,8 @@ fn Relay.reply_text(self, code: Int, text: Str) -> Text {
   "the relay said {code} {printf.replace_control_chars(text.replace("\n", " "))}"
 }
 
-fn address_of(email: Email) -> smtp.Address {
-  smtp.Address.parse(email) else panic("an Email is a valid address")
-}
-
 fn domain_of(address: Str) -> Str {
   address.cut_last('@').1 else panic("an address has a domain")
-}
-
-fn mailbox_of(email: Email) -> smtp.Mailbox {
-  smtp.Mailbox { name: "", address: address_of(email) }
-}
-
-// The Message-ID is made from the letter's key, so that a mailbox can hide a second copy.
-fn compose(letter: Letter, sender: Email, to: [Email]) -> Text {
-  mail = smtp.Mail {
-    sender: mailbox_of(sender),
-    to: to.map(member => mailbox_of(member)),
-    subject: letter.subject,
-    text: letter.body,
-    headers: [smtp.Header { name: "Auto-Submitted", value: "auto-generated" }],
-  }
-
-  var message = ""
-  mail.write(Clock.now(), letter.key, edit message) catch e { panic("a letter is valid: {e}") }
-  message
 }
 
 type Session {

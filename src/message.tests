@@ -1,3 +1,4 @@
+import printf
 import ./capture { Capture }
 import ./frame { Frame }
 import ./pass
