@@ -8,6 +8,7 @@ limits src/main.stet
   only src/login may use settings.Secret.expose
   only src/relay may use src/login.Login.sign_in
   only src/relay may use network
+  only src/mailer may use src/relay.Relay.open_session
   only src/backlog may use Exec.standard_stream
   only src/delivery may use src/delivery.Mailer.send
   nobody may use smtp.allow_sign_in_without_tls

@@ -13,6 +13,7 @@ import ./delivery { Email, Mailer, SentLog }
 import ./failure { Failure }
 import ./history_file
 import ./login { Login }
+import ./mailer { RelayMailer }
 import ./output
 import ./pass { PassMail }
 import ./prepare { Prepared }
@@ -123,7 +124,7 @@ fn open_sent_log(path: Path, captures: [cli.File]) -> SentFile {
 fn send_in_turn(
   mail: PassMail,
   team: [Email],
-  mailer: Relay,
+  take relay: Relay,
   sent_log: Path,
   files: [cli.File],
 ) -> Int {
@@ -133,7 +134,7 @@ fn send_in_turn(
   claim never uses Stdout
 
   var log = open_sent_log(sent_log, files)
-  with Mailer = mailer, SentLog = edit log {
+  with Mailer = RelayMailer { relay }, SentLog = edit log {
     served = delivery.deliver(mail, team) catch e { fail Failure.incomplete(e.reason) }
     missed = team.filter(member => not served.has(member))
     if not missed.is_empty() {
@@ -179,7 +180,7 @@ fn send(files: [cli.File], options: SendOptions)
   // The operator learns of safe mode here even if the relay turns out to be down.
   output.print_subjects(mail)
 
-  mailer = Relay {
+  relay = Relay {
     address: options.relay,
     encryption: options.tls,
     login: credentials,
@@ -187,7 +188,7 @@ fn send(files: [cli.File], options: SendOptions)
     is_verbose: options.verbose,
   }
 
-  sent_count = send_in_turn(mail, team, mailer, sent_log, files)
+  sent_count = send_in_turn(mail, team, relay, sent_log, files)
   output.print_progress("Sent {sent_count.with_noun("mail", "mails")}. Nothing is left to send.")
   if is_unrecorded {
     fail Failure.incomplete("this run still has to be recorded in the history")
