@@ -82,52 +82,74 @@ fn secure(connection: net.Conn, address: settings.Peer, transcript: Transcript) 
   fail RelayError { reason: "can't secure the connection: {reason}" }
 }
 
+// `quit` is the command that's left to send.
+type Ending = sent(quit: List<u8>) | failed(smtp.Failure) | cut_off(CutOff)
+
+// The connection ended, or the relay fell silent, before the conversation was over.
+data CutOff { reason: Text }
+
 // Holds the SMTP conversation. Returns none if the relay accepted the message for anyone.
 pub fn Session.run(edit self, relay: Relay, subject: Str, message: Str) -> smtp.Failure? {
+  ending = @converse(relay, subject, message) catch CutOff(cut) { Ending.cut_off(cut) }
+  @transcript.show_unfinished_line()
+  match ending {
+    :sent(quit) => {
+      @transcript.show_commands(quit)
+      @connection.add(quit) catch _ {}  // The mail is sent without it.
+      none
+    }
+    :failed(failure) => failure
+    :cut_off(cut) => fail @error(cut.reason)
+  }
+}
+
+// Takes each step that the client asks for. `out` holds what's to be sent next.
+fn Session.converse(edit self, relay: Relay, subject: Str, message: Str) -> Ending {
   var out = List<u8>(), step: smtp.Step = :need_input
   loop {
-    match step {
-      :need_input => {
-        reply = @exchange(out)
-        out.clear()
-        step = @client.read(reply, edit out)
-
-        // What the client writes as it fails is never sent.
-        if step is :need_input {
-          @transcript.show_commands(out)
-          @asked_count += out.split('\n').list().count(line => line.starts_with("RCPT "))
-        }
-      }
-      :start_tls => {
-        secure(@connection, relay.address, @transcript)
-        @is_encrypted = true
-        step = @client.confirm_tls(edit out)
-        @transcript.show_commands(out)
-      }
-      :sign_in => {
-        if not @is_encrypted { panic("the client only signs in over TLS") }
-        credentials = relay.login else panic("the client only signs in if there's a login")
-        step = credentials.sign_in(edit @client, edit out)
-        @transcript.show_credentials(is_auth_plain: out.starts_with("AUTH PLAIN "))
-      }
-      :send_body => {
-        if not @client.write_data(message, edit out) { panic("the client asked for the message") }
-        step = @client.end_data(edit out)
-        @is_message_complete = true
-        @transcript.show_message(subject)
-      }
-      :sent | :partly_sent => break
-      :failed(failure) => {
-        @transcript.show_unfinished_line()
-        return failure
-      }
+    step = match step {
+      :need_input => @read_reply(edit out)
+      :start_tls => @start_tls(relay, edit out)
+      :sign_in => @sign_in(relay, edit out)
+      :send_body => @write_message(subject, message, edit out)
+      :sent | :partly_sent => return :sent(out)
+      :failed(failure) => return :failed(failure)
     }
   }
+}
 
-  @transcript.show_unfinished_line()
-  @transcript.show_commands(out)
-  @connection.add(out) catch _ {}  // This is only the QUIT, and the mail is sent without it.
-  none
+fn Session.read_reply(edit self, edit out: List<u8>) -> smtp.Step {
+  reply = @exchange(out)
+  @transcript.show_received(reply)
+  out.clear()
+  step = @client.read(reply, edit out)
+
+  // What the client writes as it fails is never sent.
+  if step is :need_input { @note_commands(out) }
+  step
+}
+
+fn Session.start_tls(edit self, relay: Relay, edit out: List<u8>) -> smtp.Step {
+  secure(@connection, relay.address, @transcript)
+  @is_encrypted = true
+  step = @client.confirm_tls(edit out)
+  @note_commands(out)
+  step
+}
+
+fn Session.sign_in(edit self, relay: Relay, edit out: List<u8>) -> smtp.Step {
+  if not @is_encrypted { panic("the client only signs in over TLS") }
+  credentials = relay.login else panic("the client only signs in if there's a login")
+  step = credentials.sign_in(edit @client, edit out)
+  @transcript.show_credentials(is_auth_plain: out.starts_with("AUTH PLAIN "))
+  step
+}
+
+fn Session.write_message(edit self, subject: Str, message: Str, edit out: List<u8>) -> smtp.Step {
+  if not @client.write_data(message, edit out) { panic("the client asked for the message") }
+  @is_message_complete = true
+  @transcript.show_message(subject)
+  @client.end_data(edit out)
 }
 
 // Sends the commands, if there are any, and returns the next bytes from the relay.
@@ -137,20 +159,22 @@ fn Session.exchange(edit self, commands: [u8]) -> List<u8> {
     if not commands.is_empty() { @connection.add(commands) }
     @connection.next()
   }) catch e {
-    @transcript.show_unfinished_line()
-    fail @error("lost contact with the relay: {e}")
+    fail CutOff { reason: "lost contact with the relay: {e}" }
   }
 
-  bytes = reply else {
-    @transcript.show_unfinished_line()
-    fail @error("the relay closed the connection")
-  }
-
-  @transcript.show_received(bytes)
-  bytes
+  reply else fail CutOff { reason: "the relay closed the connection" }
 }
 
-// Once the relay has too many recipients, the client makes up a refusal for those that are left.
+fn Session.note_commands(edit self, commands: [u8]) {
+  @transcript.show_commands(commands)
+
+  // Once the relay has too many recipients, the client stops asking, and makes up a refusal for
+  // each one that's left. Those look like the relay's own, so only its RCPT commands tell them
+  // apart.
+  @asked_count += commands.split('\n').list().count(line => line.starts_with("RCPT "))
+}
+
+// The client asks about the recipients in order.
 pub fn Session.was_asked_about(self, index: Int) -> Bool { index < @asked_count }
 
 // Whether the relay turned down this letter or its recipients, and so may still take others.
