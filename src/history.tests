@@ -1,4 +1,4 @@
-import ./samples { beacon, beacon_at, boot, heard, nominal, payload, safe, start_time }
+import ./samples { beacon, beacon_at, boot, heard, mail_alone, nominal, payload, safe, start_time }
 
 fn keys_of(alerts: [Letter]) -> List<Text> { alerts.map(letter => letter.key) }
 
@@ -60,11 +60,7 @@ test "stays with the same time and mode before share one alert" {
 }
 
 fn History.run(edit self, frames: [Frame]) -> PassMail {
-  @add_pass([heard("north", frames)], Moment.epoch())
-}
-
-fn mail_alone(frames: [Frame]) -> PassMail {
-  pass.mail_for([heard("north", frames)], Moment.epoch())
+  @add_pass([heard("north.cap", frames)], Moment.epoch())
 }
 
 test "the digest says what was last heard before the pass, and which flags are new" {

@@ -1,12 +1,15 @@
 import ./frame { Frame }
-import ./samples { beacon, beacon_at, boot, file_of, heard, nominal, payload, safe, start_time }
+import ./samples {
+  beacon, beacon_at, boot, file_of, heard, letters_of, mail_of, nominal, payload, safe, start_time,
+  subjects_of,
+}
 
 test "nothing in a frame whose checksum fails is used" {
   alarming = Frame { ..beacon(2, safe), battery_millivolts: 1, temperature_tenths: 999 }
   var file = file_of([beacon(1, nominal), alarming, beacon(3, nominal)])
   file[22 + each(0..22)] ^= 0x10
 
-  mail = mail_for([capture.read("north", file)], Moment.epoch())
+  mail = mail_of([capture.read("north", file)])
   expect mail.alerts == []
   expect mail.digest.body.contains("Battery      7.400 to 7.400 V\n")
   expect mail.digest.body.contains("Temperature  21.5 to 21.5 C\n")
@@ -19,7 +22,7 @@ test "nothing in a frame whose checksum fails is used" {
 
 test "any frames give the same alerts from two stations as from one" (frames: List<Frame>) {
   (north, south) = (capture.read("north", file_of(frames)), capture.read("south", file_of(frames)))
-  expect mail_for([north, south], Moment.epoch()).alerts == mail_for([north], Moment.epoch()).alerts
+  expect mail_of([north, south]).alerts == mail_of([north]).alerts
 }
 
 test "within an hour, it doesn't matter in which order a second station heard them" (
@@ -29,14 +32,14 @@ test "within an hour, it doesn't matter in which order a second station heard th
   frames = drawn.map(sent => Frame { ..sent, time: u32(start) + sent.time % 3601 })
   north = capture.read("north", file_of(frames))
   south = capture.read("south", file_of(frames.reversed()))
-  expect mail_for([north, south], Moment.epoch()).alerts == mail_for([north], Moment.epoch()).alerts
+  expect mail_of([north, south]).alerts == mail_of([north]).alerts
 }
 
 const alerts_warning = "safe-mode alerts may be missing or wrong"
 
 test "the digest casts doubt on the alerts if the clock went back too little for a reset" {
   frames = [beacon(8, safe), beacon(9, nominal), beacon(0, safe)]
-  mail = mail_for([heard("north", frames)], Moment.epoch())
+  mail = mail_of([heard("north", frames)])
   expect mail.digest.body.contains(alerts_warning)
 }
 
@@ -44,7 +47,7 @@ test "the digest casts doubt on the alerts if the counter restarted within one s
   restarted = Frame { ..beacon(9, safe), counter: 0 }
   next = Frame { ..beacon(10, safe), counter: 1 }
   frames = [beacon(8, nominal), beacon(9, nominal), restarted, next]
-  expect mail_for([heard("north", frames)], Moment.epoch()).digest.body.contains(alerts_warning)
+  expect mail_of([heard("north", frames)]).digest.body.contains(alerts_warning)
 }
 
 // A narrow range makes for many ties, resets and restarts.
@@ -66,15 +69,9 @@ test "whatever the clock and the counter do, the alerts are right or the digest 
     mode_before = "{mode}"
   }
 
-  mail = mail_for([heard("north", frames)], Moment.epoch())
+  mail = mail_of([heard("north", frames)])
   expect mail.alerts.map(alert => alert.key) == expected
     or mail.digest.body.contains(alerts_warning)
-}
-
-fn mail_of(captures: [Capture]) -> PassMail { mail_for(captures, Moment.epoch()) }
-
-fn subjects_of(mail: PassMail) -> List<Text> {
-  (mail.alerts + [mail.digest]).map(letter => letter.subject)
 }
 
 // Each of the digest's warnings, as far as its first full stop.
@@ -91,7 +88,7 @@ test "an entry after a clock reset gets its own alert" {
       beacon_at(0, 0, safe),
     ]),
   ])
-  expect subjects_of(mail) == [
+  expect subjects_of(letters_of(mail)) == [
     "SAFE MODE already entered by 2027-01-07T00:00:00Z",
     "SAFE MODE entered at 1970-01-01T00:00:00Z",
     "Pass digest 2027-01-07T00:00:00Z: 2 safe-mode entries, last mode safe",
@@ -156,7 +153,7 @@ fn mail_for_step_back(seconds: u32) -> PassMail {
 
 test "a step back of more than an hour is a reset" {
   mail = mail_for_step_back(3601)
-  expect subjects_of(mail) == [
+  expect subjects_of(letters_of(mail)) == [
     "SAFE MODE entered at 2027-01-07T00:00:00Z",
     "Pass digest 2027-01-07T01:00:01Z: 1 safe-mode entry, last mode safe",
   ]
@@ -166,7 +163,7 @@ test "a step back of more than an hour is a reset" {
 
 test "a step back of just an hour isn't a reset" {
   mail = mail_for_step_back(3600)
-  expect subjects_of(mail) == [
+  expect subjects_of(letters_of(mail)) == [
     "SAFE MODE already entered by 2027-01-07T00:00:00Z",
     "Pass digest 2027-01-07T00:00:00Z: 1 safe-mode entry, last mode nominal",
   ]
@@ -184,7 +181,7 @@ test "the digest warns of a capture in which the clock is set again after a rese
       beacon_at(start_time + 20, 1, nominal),
     ]),
   ])
-  expect subjects_of(mail) == [
+  expect subjects_of(letters_of(mail)) == [
     "SAFE MODE entered at 1970-01-01T00:00:00Z",
     "Pass digest 2027-01-07T00:00:00Z: 1 safe-mode entry, last mode safe",
   ]

@@ -1,6 +1,8 @@
-// Sample frames that the tests share.
+// Sample frames that the tests share, and the mail for them.
 import ./capture { Capture }
 import ./frame { Frame, Mode }
+import ./letter { Letter }
+import ./pass { PassMail }
 
 pub const boot: Mode = 0
 pub const nominal: Mode = 1
@@ -31,3 +33,13 @@ pub fn file_of(frames: [Frame]) -> List<u8> { frames.flat_map(sent => frame.enco
 pub fn heard(station: Str, frames: [Frame], damaged_count: Int = 0) -> Capture {
   Capture { station, frames: copy frames, damaged_count }
 }
+
+// A pass's mail without a history.
+pub fn mail_of(captures: [Capture]) -> PassMail { pass.mail_for(captures, Moment.epoch()) }
+
+// The same, for a pass whose only capture is north.cap.
+pub fn mail_alone(frames: [Frame]) -> PassMail { mail_of([heard("north.cap", frames)]) }
+
+pub fn letters_of(mail: PassMail) -> List<Letter> { mail.alerts + [mail.digest] }
+
+pub fn subjects_of(letters: [Letter]) -> List<Text> { letters.map(letter => letter.subject) }
