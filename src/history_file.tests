@@ -1,35 +1,21 @@
 // These tests run the real main with --history, on a simulated machine.
 import tasks
 import server/scenarios {
-  CommandResult, checkpoint, mail_relay_address, read_file, read_file_bytes, run_command,
-  set_disk_fault, set_peer, write_file,
+  CommandResult, checkpoint, read_file, read_file_bytes, run_command, set_disk_fault, set_peer,
+  write_file,
 }
-import ./frame { Frame, Mode }
-import ./main
-import ./samples { beacon_at, boot, file_of, nominal, payload, safe, start_time }
-
-fn on_machine(scene: fn()) {
-  scenarios.run(main.main, autostart: false, files: [("north.cap", "")], scene)
+import ./command/machine {
+  at, inbox, subjects_without_copies, letters_sent, on_machine, one_entry, send_command, send_pass,
+  silent_pass, silent_preview,
 }
-
-fn send_command(more: Str = "--history past") -> Text {
-  relay = mail_relay_address("smtp")
-  "send north.cap --relay {relay} --from ops@example.com --to ann@example.com {more}".trim()
+import ./frame { Frame }
+import ./letter { Letter }
+import ./samples {
+  beacon_at, boot, file_of, letters_of, mail_alone, nominal, payload, safe, subjects_of,
 }
-
-const silent_preview = """
-  Subject: Pass digest: no valid frames
-
-  No valid frame was received.
-
-  Stations
-    north.cap  0 valid, 0 failed checksum
-
-
-  """
 
 test "preview takes a missing history as empty, and doesn't make it" with scenarios {
-  on_machine(() => {
+  on_machine(silent_pass, () => {
     expect run_command("preview north.cap --history past")
       == CommandResult { stdout: silent_preview }
     expect read_file("past") is none
@@ -37,7 +23,7 @@ test "preview takes a missing history as empty, and doesn't make it" with scenar
 }
 
 test "preview refuses a file that isn't a history, and still prints the mail" with scenarios {
-  on_machine(() => {
+  on_machine(silent_pass, () => {
     write_file("notes.txt", "Pass 412: nothing heard\n")
     expect run_command("preview north.cap --history notes.txt") == CommandResult {
       exit_code: 2,
@@ -50,8 +36,8 @@ test "preview refuses a file that isn't a history, and still prints the mail" wi
 }
 
 test "the history can't be the sent log, even before there is one" with scenarios {
-  on_machine(() => {
-    expect run_command(send_command("--history ./sent-mail.log")) == CommandResult {
+  on_machine(silent_pass, () => {
+    expect run_command(send_command("north.cap", "--history ./sent-mail.log")) == CommandResult {
       exit_code: 2,
       stdout: "Pass digest: no valid frames\n",
       stderr: "beacon-mail: the history can't be the sent log\n",
@@ -62,9 +48,9 @@ test "the history can't be the sent log, even before there is one" with scenario
 }
 
 test "an empty file is an empty history" with scenarios {
-  on_machine(() => {
+  on_machine(silent_pass, () => {
     write_file("past", "")
-    command = send_command()
+    command = send_command("north.cap", "--history past")
     set_peer("smtp", :down)
     run = run_command(command)
     expect (run.exit_code, run.stdout) == (1, "Pass digest: no valid frames\n")
@@ -75,11 +61,11 @@ test "an empty file is an empty history" with scenarios {
 
 test "a silent pass has nothing to record, so a history that can't be made gets no warning"
     with scenarios {
-  on_machine(() => {
+  on_machine(silent_pass, () => {
     expect run_command("preview north.cap --history gone/past")
       == CommandResult { stdout: silent_preview }
 
-    command = send_command("--tls off --history gone/past")
+    command = send_command("north.cap", "--tls off --history gone/past")
     set_peer("smtp", :down)
     run = run_command(command)
     expect (run.exit_code, run.stdout) == (1, "Pass digest: no valid frames\n")
@@ -91,57 +77,23 @@ test "a silent pass is refused if its sent log can't be made, or its history is 
     with scenarios {
   (options, blamed) =
     each(("--history past --sent-log gone/team.log", "sent log"), ("--history disk", "history"))
-  on_machine(() => {
+  on_machine(silent_pass, () => {
     write_file("disk/past", "")
-    run = run_command(send_command("--tls off {options}"))
+    run = run_command(send_command("north.cap", "--tls off {options}"))
     expect (run.exit_code, run.stdout) == (2, "Pass digest: no valid frames\n")
     expect run.stderr.contains(blamed)
   })
 }
 
-fn at(seconds: u32, counter: Int, mode: Mode, flags: u8 = 0) -> Frame {
-  Frame { ..beacon_at(start_time + seconds, counter, mode), flags }
-}
-
-data Mail { subject: Text, body: Text }
-data Outcome { printed: List<Text>, ann: List<Mail>, bo: List<Mail> }
-
-// Sends a pass, and expects that to succeed.
-fn send(frames: [Frame], more: Str = "--history past") -> Outcome {
-  write_file("north.cap", file_of(frames))
-  (command, since) = (send_command(more), checkpoint())
-  run = run_command(command)
-  expect (run.exit_code, run.stderr) == (0, "")
-
-  lines = run.stdout.lines()
-  Outcome {
-    printed: lines[..lines.size - 1].map(line => copy line),
-    ann: since.outgoing_calls("MAIL ann@example.com").map(call => mail_in(call)),
-    bo: since.outgoing_calls("MAIL bo@example.com").map(call => mail_in(call)),
-  }
-}
-
-fn mail_in(call: scenarios.OutgoingCall) -> Mail {
-  Mail { subject: call.header("subject"), body: call.body.replace("\r\n", "\n") }
-}
-
-// What the pass's mail is without a history.
-fn mail_alone(frames: [Frame]) -> List<Mail> {
-  mail = pass.mail_for([samples.heard("north.cap", frames)], Moment.epoch())
-  (mail.alerts + [mail.digest]).map(letter => Mail { subject: letter.subject, body: letter.body })
-}
-
-fn subjects_of(mails: [Mail]) -> List<Text> { mails.map(mail => mail.subject) }
-
 test "a long stay has one alert, even if the relay was down when it began" with scenarios {
-  on_machine(() => {
+  on_machine(silent_pass, () => {
     write_file("north.cap", file_of([at(0, 1, nominal), at(10, 2, safe, 0x01)]))
-    command = send_command()
+    command = send_command("north.cap", "--history past")
     set_peer("smtp", :down)
     expect run_command(command).exit_code == 1
 
     set_peer("smtp", :ok)
-    second = send([at(5700, 571, safe, 0x01), at(5710, 572, safe, 0x05)])
+    second = send_pass([at(5700, 571, safe, 0x01), at(5710, 572, safe, 0x05)])
     expect subjects_of(second.ann) == [
       "SAFE MODE entered at 2027-01-07T00:00:10Z",
       "Pass digest 2027-01-07T01:35:00Z: 0 safe-mode entries, still safe since 2027-01-07T00:00:10Z",
@@ -159,7 +111,7 @@ test "a long stay has one alert, even if the relay was down when it began" with 
 
       """)
 
-    third = send([at(11_400, 1141, nominal)], "--history past --to bo@example.com")
+    third = send_pass([at(11_400, 1141, nominal)], "--history past --to bo@example.com")
     expect third.printed == [
       "SAFE MODE entered at 2027-01-07T00:00:10Z",
       "Pass digest 2027-01-07T03:10:00Z: 0 safe-mode entries, recovered to nominal",
@@ -176,22 +128,22 @@ test "a long stay has one alert, even if the relay was down when it began" with 
 }
 
 test "files that come late repeat no alert, and lose none" with scenarios {
-  on_machine(() => {
+  on_machine(silent_pass, () => {
     runs: List<List<Frame>> = [
       [at(20, 3, safe), at(30, 4, safe), at(60, 7, safe)],
       [at(0, 1, nominal), at(10, 2, safe), at(20, 3, safe)],
       [at(40, 5, nominal)],
     ]
-    first = send(runs[0]).ann
-    expect first == mail_alone(runs[0])
+    first = send_pass(runs[0]).ann
+    expect first == letters_of(mail_alone(runs[0]))
     expect first[0].subject == "SAFE MODE already entered by 2027-01-07T00:00:20Z"
 
-    second = send(runs[1]).ann
-    expect second == mail_alone(runs[1])[1..]
+    second = send_pass(runs[1]).ann
+    expect second == letters_of(mail_alone(runs[1]))[1..]
     expect second[0].subject
       == "Pass digest 2027-01-07T00:00:00Z: 1 safe-mode entry, last mode safe"
 
-    third = send(runs[2]).ann
+    third = send_pass(runs[2]).ann
     expect subjects_of(third) == [
       "SAFE MODE entered at 2027-01-07T00:01:00Z",
       "Pass digest 2027-01-07T00:00:40Z: 0 safe-mode entries, recovered to nominal",
@@ -201,34 +153,36 @@ test "files that come late repeat no alert, and lose none" with scenarios {
       "Last heard  2027-01-07T00:00:30Z, safe since 2027-01-07T00:00:10Z\n"
     )
 
-    for frames in runs { expect send(frames).ann == [] }
+    for frames in runs { expect send_pass(frames).ann == [] }
   })
 }
 
-fn mail_after_payload(next: Frame) -> List<Mail> {
-  _ = send([at(0, 1, payload)])
-  mails = send([next]).ann
+fn mail_after_payload(next: Frame) -> List<Letter> {
+  _ = send_pass([at(0, 1, payload)])
+  mails = send_pass([next]).ann
   expect mails.size == 2 and mails[1].subject.ends_with("1 safe-mode entry, last mode safe")
   mails
 }
 
 test "an entry up to a day after the last pass says what was last heard" with scenarios {
-  on_machine(() => {
+  on_machine(silent_pass, () => {
     mails = mail_after_payload(at(86_400, 2, safe))
     expect mails[0].subject == "SAFE MODE already entered by 2027-01-08T00:00:00Z"
     expect mails[0].body.contains("Mode before:     payload, last heard at 2027-01-07T00:00:00Z\n")
     expect mails[1].body.contains("Last heard  2027-01-07T00:00:00Z, payload\n")
-    expect send([at(86_400, 2, safe)], "").ann == []
+    expect send_pass([at(86_400, 2, safe)], "").ann == []
   })
 }
 
 test "an entry that isn't joined to the last pass gets the usual mail" with scenarios {
   next = each(at(86_401, 2, safe), at(86_400, 1, safe))
-  on_machine(() => { expect mail_after_payload(next) == mail_alone([next]) })
+  on_machine(silent_pass, () => {
+    expect mail_after_payload(next) == letters_of(mail_alone([next]))
+  })
 }
 
 test "an entry up to an hour after the last pass has its mode before" with scenarios {
-  on_machine(() => {
+  on_machine(silent_pass, () => {
     mails = mail_after_payload(at(3600, 1, safe))
     expect mails[0].subject == "SAFE MODE entered at 2027-01-07T01:00:00Z"
     expect mails[0].body.contains("Mode before:     payload\n")
@@ -236,27 +190,26 @@ test "an entry up to an hour after the last pass has its mode before" with scena
 }
 
 test "a reset between two passes in safe mode makes them two stays" with scenarios {
-  on_machine(() => {
-    first = send([at(0, 1, safe)])
-    expect first.ann == mail_alone([at(0, 1, safe)])
+  on_machine(silent_pass, () => {
+    first = send_pass([at(0, 1, safe)])
+    expect first.ann == letters_of(mail_alone([at(0, 1, safe)]))
 
     after_reset = [beacon_at(0, 0, boot), beacon_at(10, 1, nominal)]
-    expect send(after_reset).ann == mail_alone(after_reset)
+    expect send_pass(after_reset).ann == letters_of(mail_alone(after_reset))
 
-    third = send([at(11_400, 600, safe)])
-    expect third.ann == mail_alone([at(11_400, 600, safe)])
+    third = send_pass([at(11_400, 600, safe)])
+    expect third.ann == letters_of(mail_alone([at(11_400, 600, safe)]))
     expect third.ann[0].subject == "SAFE MODE already entered by 2027-01-07T03:10:00Z"
     expect third.printed == first.printed[..1] + subjects_of(third.ann)
   })
 }
 
-fn entry() -> List<Frame> { [at(0, 1, nominal), at(10, 2, safe)] }
-
 // Expects both commands to print what they would without a history, and to change nothing.
 fn check_refused(name: Str) {
-  (command, since, before) = (send_command("--history {name}"), checkpoint(), read_file_bytes(name))
+  (command, since, before) =
+    (send_command("north.cap", "--history {name}"), checkpoint(), read_file_bytes(name))
   sending = run_command(command)
-  expect sending.stdout == "{subjects_of(mail_alone(entry())).join("\n")}\n"
+  expect sending.stdout == "{subjects_of(letters_of(mail_alone(one_entry))).join("\n")}\n"
   previewing = run_command("preview north.cap --history {name}")
   expect previewing.stdout == run_command("preview north.cap").stdout
   for run in [sending, previewing] { expect run.exit_code == 2 and run.stderr.contains("history") }
@@ -266,8 +219,8 @@ fn check_refused(name: Str) {
 }
 
 test "a capture, a sent log, a folder or a device is refused as the history" with scenarios {
-  on_machine(() => {
-    _ = send(entry(), "--sent-log old.log")
+  on_machine(silent_pass, () => {
+    _ = send_pass(one_entry, "--sent-log old.log")
     write_file("old.cap", file_of([at(0, 1, nominal)]))
     write_file("folder/file", "")
     check_refused(each("./north.cap", "old.cap", "old.log", "folder", "old.cap/past", "/dev/null"))
@@ -275,8 +228,8 @@ test "a capture, a sent log, a folder or a device is refused as the history" wit
 }
 
 test "any other file is refused as the history" (first: u8, rest: List<u8>) with scenarios {
-  on_machine(() => {
-    write_file("north.cap", file_of(entry()))
+  on_machine(silent_pass, () => {
+    write_file("north.cap", file_of(one_entry))
     write_file("past", concat([each("", first_line), [first], rest]))
     check_refused("past")
   })
@@ -284,7 +237,7 @@ test "any other file is refused as the history" (first: u8, rest: List<u8>) with
 
 test "a history with any byte changed, or that's cut short or added to, is refused" {
   var known = History()
-  _ = known.add_pass([samples.heard("north", entry())], Moment.epoch())
+  _ = known.add_pass([samples.heard("north", one_entry)], Moment.epoch())
   saved = encode(known)
   expect decode(saved) == known
   expect decode(saved + [0]) fails NotAHistory {}
@@ -297,8 +250,11 @@ test "a history with any byte changed, or that's cut short or added to, is refus
 }
 
 test "an empty capture of the run is refused as the history" with scenarios {
-  on_machine(() => {
-    for command in [send_command("--history north.cap"), "preview north.cap --history north.cap"] {
+  on_machine(silent_pass, () => {
+    for command in [
+      send_command("north.cap", "--history north.cap"),
+      "preview north.cap --history north.cap",
+    ] {
       run = run_command(command)
       expect (run.exit_code, run.stderr)
         == (2, "beacon-mail: the history can't be one of the capture files\n")
@@ -307,7 +263,7 @@ test "an empty capture of the run is refused as the history" with scenarios {
 }
 
 test "preview still prints the mail if its history is a capture by another name" with scenarios {
-  on_machine(() => {
+  on_machine(silent_pass, () => {
     expect run_command("preview north.cap --history ./north.cap") == CommandResult {
       exit_code: 2,
       stdout: silent_preview,
@@ -319,27 +275,28 @@ test "preview still prints the mail if its history is a capture by another name"
 }
 
 test "a history is refused as the sent log" with scenarios {
-  on_machine(() => {
-    _ = send(entry())
+  on_machine(silent_pass, () => {
+    _ = send_pass(one_entry)
     before = read_file_bytes("past")
-    expect run_command(send_command("--sent-log past")).exit_code == 2
+    expect run_command(send_command("north.cap", "--sent-log past")).exit_code == 2
     expect read_file_bytes("past") == before
   })
 }
 
 test "a run with no valid frame makes no history" with scenarios {
-  on_machine(() => {
-    expect send([]).printed == ["Pass digest: no valid frames"]
+  on_machine(silent_pass, () => {
+    expect send_pass([]).printed == ["Pass digest: no valid frames"]
     expect read_file("past") is none
   })
 }
 
 test "if only writing the history fails, send warns, sends the mail and exits with 1"
     with scenarios {
-  on_machine(() => {
-    _ = send(entry())
+  on_machine(silent_pass, () => {
+    _ = send_pass(one_entry)
     write_file("north.cap", file_of([at(5700, 571, safe)]))
-    (command, since, before) = (send_command(), checkpoint(), read_file_bytes("past"))
+    (command, since, before) =
+      (send_command("north.cap", "--history past"), checkpoint(), read_file_bytes("past"))
     set_disk_fault(:full)
     run = run_command(command)
     expect run.exit_code == 1
@@ -357,22 +314,22 @@ fn move_folder(from: Path, to: Path) {
 
 test "a recovery that can't be recorded is run again, so the next entry gets its alert"
     with scenarios {
-  on_machine(() => {
+  on_machine(silent_pass, () => {
     (history, recovery) = ("--history disk/past", [at(5400, 3, nominal)])
     write_file("disk/past", "")
-    _ = send(entry(), history)
+    _ = send_pass(one_entry, history)
 
     move_folder("disk", "away")
     write_file("north.cap", file_of(recovery))
-    (command, since) = (send_command(history), checkpoint())
+    (command, since) = (send_command("north.cap", history), checkpoint())
     run = run_command(command)
     expect run.exit_code == 1
     expect run.stderr.contains("Run it again, since a later alert may be lost until then.")
-    expect since.outgoing_calls("MAIL").map(call => mail_in(call)) == mail_alone(recovery)
+    expect letters_sent(since) == letters_of(mail_alone(recovery))
 
     move_folder("away", "disk")
-    expect send(recovery, history).ann == []
-    expect subjects_of(send([at(10_800, 4, safe)], history).ann) == [
+    expect send_pass(recovery, history).ann == []
+    expect subjects_of(send_pass([at(10_800, 4, safe)], history).ann) == [
       "SAFE MODE already entered by 2027-01-07T03:00:00Z",
       "Pass digest 2027-01-07T03:00:00Z: 1 safe-mode entry, last mode safe",
     ]
@@ -381,22 +338,23 @@ test "a recovery that can't be recorded is run again, so the next entry gets its
 
 test "a reset's break may be needed on a disk that's away, so that run exits with 1 too"
     with scenarios {
-  on_machine(() => {
+  on_machine(silent_pass, () => {
     write_file("north.cap", file_of([beacon_at(0, 0, boot)]))
-    expect run_command(send_command("--history gone/past")).exit_code == 1
-    expect run_command(send_command("--history past")).exit_code == 0
+    expect run_command(send_command("north.cap", "--history gone/past")).exit_code == 1
+    expect run_command(send_command("north.cap", "--history past")).exit_code == 0
   })
 }
 
 test "two stations' runs at once give one alert, and both are recorded" with scenarios {
-  on_machine(() => {
-    write_file("north.cap", file_of(entry()))
+  on_machine(silent_pass, () => {
+    write_file("north.cap", file_of(one_entry))
     write_file("south.cap", file_of([at(20, 3, safe)]))
-    (commands, since) = ([send_command(), send_command().replace("north", "south")], checkpoint())
+    commands = ["north.cap", "south.cap"].map(name => send_command(name, "--history past"))
+    since = checkpoint()
     codes = simulate(only: [], () => tasks.map_index(2, i => run_command(commands[i]).exit_code))
     expect codes == [0, 0]
 
-    subjects = since.outgoing_calls("MAIL").map(call => call.header("subject"))
+    subjects = subjects_of(letters_sent(since))
     expect subjects.map(subject => subject.starts_with("SAFE MODE")) == [true, false, false]
 
     write_file("south.cap", file_of([at(30, 4, safe)]))
@@ -406,12 +364,12 @@ test "two stations' runs at once give one alert, and both are recorded" with sce
 }
 
 test "a run that waits long for the history says only what it's waiting for" with scenarios {
-  on_machine(() => {
-    write_file("north.cap", file_of(entry()))
+  on_machine(silent_pass, () => {
+    write_file("north.cap", file_of(one_entry))
     write_file("south.cap", file_of([at(20, 3, safe)]))
     commands = [
-      send_command(),
-      send_command("--history past --sent-log south.log").replace("north", "south"),
+      send_command("north.cap", "--history past"),
+      send_command("south.cap", "--history past --sent-log south.log"),
     ]
     set_disk_fault(:slow(15s))
     first = scenarios.start_command(commands[0])
@@ -423,41 +381,35 @@ test "a run that waits long for the history says only what it's waiting for" wit
 }
 
 test "runs take turns, wherever one of them is paused" with scenarios {
-  on_machine(() => {
-    write_file("north.cap", file_of(entry()))
+  on_machine(silent_pass, () => {
+    write_file("north.cap", file_of(one_entry))
     write_file("south.cap", file_of([at(20, 3, safe)]))
     write_file("next.cap", file_of([at(30, 4, safe)]))
-    (north, south) = (send_command(), send_command().replace("north", "south"))
+    commands = ["north.cap", "south.cap"].map(name => send_command(name, "--history past"))
     set_peer("smtp", :down)
-    scenarios.check_concurrent(north, south, reads: ["preview next.cap --history past"])
+    scenarios.check_concurrent(commands[0], commands[1], reads: ["preview next.cap --history past"])
   })
 }
 
 test "whatever fails, the history isn't spoiled, and a second run completes the mail"
     with scenarios {
-  on_machine(() => {
-    _ = send([at(0, 1, payload)])
+  on_machine(silent_pass, () => {
+    _ = send_pass([at(0, 1, payload)])
     write_file("north.cap", file_of([at(10, 2, safe)]))
-    (command, since, before) = (send_command(), checkpoint(), read_file_bytes("past"))
+    (command, since, before) =
+      (send_command("north.cap", "--history past"), checkpoint(), read_file_bytes("past"))
     if simulate(() => run_command(command)).exit_code == 0 {
       expect read_file_bytes("past") != before
     }
 
     expect run_command(command).exit_code == 0
-
-    // A mailbox hides a second copy, which has the same Message-ID.
-    var shown = Map<Text, Text>()
-    for call in since.outgoing_calls("MAIL") {
-      shown[call.header("message-id")] = call.header("subject")
-    }
-
-    expect shown.values() == [
+    expect subjects_without_copies(since) == [
       "SAFE MODE entered at 2027-01-07T00:00:10Z",
       "Pass digest 2027-01-07T00:00:10Z: 1 safe-mode entry, last mode safe",
     ]
 
     scenarios.power_loss()
-    expect subjects_of(send([at(20, 3, safe)]).ann) == [
+    expect subjects_of(send_pass([at(20, 3, safe)]).ann) == [
       "Pass digest 2027-01-07T00:00:20Z: 0 safe-mode entries, still safe since 2027-01-07T00:00:10Z",
     ]
   })
@@ -472,16 +424,16 @@ test "whoever gets a digest has an alert for every stay that its pass heard" (
   attempts: Attempts,
 ) with scenarios {
   sent = List.filled_by(8, i => at(u32(i * 2000), i, if is_safe[i] { safe } else { nominal }))
-  on_machine(() => {
+  on_machine(silent_pass, () => {
     (start, unplaced) = (checkpoint(), [beacon_at(0, 0, boot)])
     var recorded = List<Frame>()
     write_file("sent-mail.log", "")
     for attempt in attempts {
-      if attempt.trouble is :reset_before { _ = send(unplaced) }
+      if attempt.trouble is :reset_before { _ = send_pass(unplaced) }
       own = sent.filter(next => attempt.hears[next.counter])
       write_file("north.cap", file_of(own))
       more = if attempt.includes_bo { "--to bo@example.com" } else { "" }
-      (command, since) = (send_command("--history past {more}"), checkpoint())
+      (command, since) = (send_command("north.cap", "--history past {more}"), checkpoint())
       set_peer("smtp", if attempt.trouble is :relay_down { :down } else { :ok }, optional: true)
       set_disk_fault(if attempt.trouble is :disk_full { :full } else { :ok }, optional: true)
       expect run_command(command).exit_code != 2
@@ -490,12 +442,12 @@ test "whoever gets a digest has an alert for every stay that its pass heard" (
 
       recoveries = (recorded + own).filter(next => next.mode != safe)
       if attempt.trouble is not :disk_full { recorded.extend(own) }
-      for inbox in ["MAIL ann@example.com", "MAIL bo@example.com"] {
-        latest = since.outgoing_calls(inbox).map(call => call.header("subject"))
+      for name in ["ann", "bo"] {
+        latest = inbox(since, name)
         digest_at = latest.find_where(subject => subject.starts_with("Pass digest")) else continue
         expect digest_at == latest.size - 1
 
-        subjects = start.outgoing_calls(inbox).map(call => call.header("subject"))
+        subjects = inbox(start, name)
         for heard in own.filter(next => next.mode == safe) {
           expect sent.any(reported => {
             subjects.any(subject => is_alert_for(subject, reported))
@@ -534,9 +486,9 @@ fn run_with_trouble(command: Str, trouble: DiskTrouble) -> CommandResult {
 test "if each run that exits with 1 is repeated, a failing disk costs the history nothing" (
   passes: Passes,
 ) with scenarios {
-  on_machine(() => {
+  on_machine(silent_pass, () => {
     for name in ["disk/past", "twin"] { write_file(name, "") }
-    var frames = entry()
+    var frames = one_entry
     for index, (heard, trouble) in passes {
       time = u32(5400 * (index + 1))
       match heard {
@@ -548,11 +500,12 @@ test "if each run that exits with 1 is repeated, a failing disk costs the histor
       }
 
       before = read_file_bytes("twin")
-      _ = send(frames, "--history twin --sent-log twin.log")
-      (command, since) = (send_command("--history disk/past --sent-log disk.log"), checkpoint())
+      _ = send_pass(frames, "--history twin --sent-log twin.log")
+      (command, since) =
+        (send_command("north.cap", "--history disk/past --sent-log disk.log"), checkpoint())
       write_file("disk.log", "")
       run = run_with_trouble(command, trouble)
-      mails = since.outgoing_calls("MAIL").map(call => mail_in(call))
+      mails = letters_sent(since)
       expect subjects_of(mails) == run.stdout.lines().map(line => copy line)[..mails.size]
       expect mails.last()?.subject.starts_with("Pass digest") == true
 

@@ -2,74 +2,65 @@
 import shlex
 import tasks
 import server/scenarios {
-  Checkpoint, CommandResult, checkpoint, mail_relay_address, run_command, set_certificate_problem,
-  read_file, read_file_bytes, set_disk_fault, set_peer, write_file,
+  CommandResult, checkpoint, mail_relay_address, run_command, set_certificate_problem, read_file,
+  read_file_bytes, set_disk_fault, set_peer, write_file,
+}
+import ./command/machine {
+  both, inbox, subjects_without_copies, on_machine, send_command, silent_pass, two_entries,
+  two_entries_subjects,
 }
 import ./frame
 import ./samples { beacon, beacon_at, file_of, nominal, safe, start_time }
 
-// Both stations hear the first entry into safe mode, and only south hears the second.
-fn with_pass(scene: fn()) {
-  north = file_of([beacon(1, nominal), beacon(2, safe, 0x01), beacon(3, nominal)])
-  south = file_of([beacon(1, nominal), beacon(2, safe, 0x01), beacon(5, safe, 0x08)])
-  scenarios.run(main, autostart: false, files: [("north", north), ("south", south)], scene)
-}
-
-const subjects: List<Text> = [
-  "SAFE MODE entered at 2027-01-07T00:00:20Z",
-  "SAFE MODE entered at 2027-01-07T00:00:50Z",
-  "Pass digest 2027-01-07T00:00:10Z: 2 safe-mode entries, last mode safe",
-]
-
 test "preview prints the pass's mail in order" with scenarios {
-  with_pass(() => {
-    run = run_command("preview north south")
+  on_machine(two_entries, () => {
+    run = run_command("preview {both}")
     expect run.exit_code == 0
     printed = run.stdout.lines().filter_map(line => line.strip_prefix("Subject: "))
-    expect printed.map(subject => copy subject) == subjects
+    expect printed.map(subject => copy subject) == two_entries_subjects
   })
 }
 
 test "a capture file that can't be read stops the run" with scenarios {
-  with_pass(() => {
-    expect run_command("preview north east")
-      == CommandResult { exit_code: 2, stderr: "beacon-mail: \"east\": no such file or folder\n" }
+  on_machine(two_entries, () => {
+    expect run_command("preview north.cap east.cap") == CommandResult {
+      exit_code: 2,
+      stderr: "beacon-mail: \"east.cap\": no such file or folder\n",
+    }
+
     expect run_command("preview").exit_code == 2
   })
 }
 
-fn send_command(more: Str = "") -> Text {
-  relay = mail_relay_address("smtp")
-  "send north south --relay {relay} --from ops@example.com --to ann@example.com {more}".trim()
-}
-
-fn inbox(since: Checkpoint, name: Str) -> List<Text> {
-  since.outgoing_calls("MAIL {name}@example.com").map(mail => mail.header("subject"))
-}
-
 test "everyone gets each alert once, and then the digest" with scenarios {
-  with_pass(() => {
+  on_machine(two_entries, () => {
     since = checkpoint()
-    expect run_command(send_command("--to bo@example.com --to ANN@example.com"))
-      == CommandResult { stdout: "{subjects.join("\n")}\nSent 3 mails. Nothing is left to send.\n" }
+    expect run_command(send_command(both, "--to bo@example.com --to ANN@example.com"))
+      == CommandResult {
+        stdout: "{two_entries_subjects.join("\n")}\nSent 3 mails. Nothing is left to send.\n",
+      }
 
-    expect inbox(since, "ann") == subjects
-    expect inbox(since, "bo") == subjects
+    expect inbox(since, "ann") == two_entries_subjects
+    expect inbox(since, "bo") == two_entries_subjects
     expect since.outgoing_calls("MAIL").size == 6
     expect since.outgoing_calls("MAIL")[0].body.contains("Flags set:       low battery (0x01)")
   })
 }
 
 test "an entry gets its alert whichever capture it's in" with scenarios {
-  with_pass(() => {
-    write_file("east", file_of([beacon(6, nominal), beacon(7, safe)]))
-    files =
-      each("east north south", "north east south", "north south east", "north south north east")
-    (command, since) = (send_command().replace("north south", files), checkpoint())
+  on_machine(two_entries, () => {
+    write_file("east.cap", file_of([beacon(6, nominal), beacon(7, safe)]))
+    captures = each(
+      "east.cap {both}",
+      "north.cap east.cap south.cap",
+      "{both} east.cap",
+      "{both} north.cap east.cap",
+    )
+    (command, since) = (send_command(captures), checkpoint())
     expect run_command(command).exit_code == 0
     expect inbox(since, "ann") == [
-      subjects[0],
-      subjects[1],
+      two_entries_subjects[0],
+      two_entries_subjects[1],
       "SAFE MODE entered at 2027-01-07T00:01:10Z",
       "Pass digest 2027-01-07T00:00:10Z: 3 safe-mode entries, last mode safe",
     ]
@@ -77,18 +68,18 @@ test "an entry gets its alert whichever capture it's in" with scenarios {
 }
 
 test "the operator sees the alerts even if the relay fails" with scenarios {
-  with_pass(() => {
-    command = send_command()
+  on_machine(two_entries, () => {
+    command = send_command(both)
     set_peer("smtp", each(:down, :stall, :drop, :status(451), :status(550)))
     run = run_command(command)
     expect run.exit_code == 1
-    expect run.stdout.lines().map(line => copy line) == subjects
+    expect run.stdout.lines().map(line => copy line) == two_entries_subjects
   })
 }
 
 test "nothing is sent to a relay whose certificate is wrong" with scenarios {
-  with_pass(() => {
-    (command, since) = (send_command(), checkpoint())
+  on_machine(two_entries, () => {
+    (command, since) = (send_command(both), checkpoint())
     set_certificate_problem("smtp", :wrong_host)
     run = run_command(command)
     expect run.exit_code == 1
@@ -98,8 +89,8 @@ test "nothing is sent to a relay whose certificate is wrong" with scenarios {
 }
 
 test "a bad address is refused before anything is sent" with scenarios {
-  with_pass(() => {
-    (command, since) = (send_command("--to bo"), checkpoint())
+  on_machine(two_entries, () => {
+    (command, since) = (send_command(both, "--to bo"), checkpoint())
     run = run_command(command)
     expect run.exit_code == 2
     expect run.stderr.contains("isn't an email address")
@@ -108,8 +99,8 @@ test "a bad address is refused before anything is sent" with scenarios {
 }
 
 test "a sender that can't be used is a bad option, and not a reason to run again" with scenarios {
-  with_pass(() => {
-    run = run_command(send_command().replace("ops@example.com", "ops@ground_station.example"))
+  on_machine(two_entries, () => {
+    run = run_command(send_command(both).replace("ops@example.com", "ops@ground_station.example"))
     expect run.exit_code == 2
     expect run.stderr.starts_with("beacon-mail: --from: ")
   })
@@ -120,21 +111,21 @@ test "with a working relay, any address is either refused at once or gets all th
   mark = Char(u8(each(32..127)))
   address = each("x{mark}y@example.com", "ops@x{mark}y.example", "ops@[1{mark}2]")
   replaced = each("ops@example.com", "ann@example.com")
-  with_pass(() => {
-    (command, since) = (send_command().replace(replaced, shlex.join([address])), checkpoint())
+  on_machine(two_entries, () => {
+    (command, since) = (send_command(both).replace(replaced, shlex.join([address])), checkpoint())
     run = run_command(command)
     expect (run.exit_code, since.outgoing_calls("MAIL").size) is (0, 3) | (2, 0)
   })
 }
 
 test "a login needs a password and encryption" with scenarios {
-  with_pass(() => {
-    expect run_command(send_command("--user ops")) == CommandResult {
+  on_machine(two_entries, () => {
+    expect run_command(send_command(both, "--user ops")) == CommandResult {
       exit_code: 2,
       stderr: "beacon-mail: --user needs RELAY_PASSWORD to be set\n",
     }
 
-    expect run_command(send_command("--user ops --tls off")) == CommandResult {
+    expect run_command(send_command(both, "--user ops --tls off")) == CommandResult {
       exit_code: 2,
       stderr: "beacon-mail: --user can't be used with --tls off\n",
     }
@@ -142,18 +133,18 @@ test "a login needs a password and encryption" with scenarios {
 }
 
 test "a run that's repeated sends nothing more" with scenarios {
-  with_pass(() => {
-    (command, since) = (send_command(), checkpoint())
+  on_machine(two_entries, () => {
+    (command, since) = (send_command(both), checkpoint())
     expect run_command(command).exit_code == 0
     expect run_command(command).stdout.ends_with("Sent 0 mails. Nothing is left to send.\n")
-    expect inbox(since, "ann") == subjects
+    expect inbox(since, "ann") == two_entries_subjects
   })
 }
 
 test "a pass with no valid frame gets one digest, however often it's run" with scenarios {
-  with_pass(() => {
-    for name in ["north", "south"] { write_file(name, "nothing but noise") }
-    (command, since) = (send_command(), checkpoint())
+  on_machine(two_entries, () => {
+    for name in ["north.cap", "south.cap"] { write_file(name, "nothing but noise") }
+    (command, since) = (send_command(both), checkpoint())
     expect run_command(command).exit_code == 0
     scenarios.wait(1m)
     expect run_command(command).exit_code == 0
@@ -168,97 +159,89 @@ test "whatever the captures hold, a later run sends nothing more" (
   north: FileContents,
   south: FileContents,
 ) with scenarios {
-  with_pass(() => {
-    write_file("north", file_of(north.frames) + north.noise)
-    write_file("south", south.noise + file_of(south.frames))
-    (command, since) = (send_command(), checkpoint())
+  on_machine(two_entries, () => {
+    write_file("north.cap", file_of(north.frames) + north.noise)
+    write_file("south.cap", south.noise + file_of(south.frames))
+    (command, since) = (send_command(both), checkpoint())
     expect run_command(command).exit_code == 0
     expect inbox(since, "ann").count(subject => subject.starts_with("Pass digest")) == 1
 
     scenarios.wait(1m)
     later = checkpoint()
-    expect run_command(command.replace("north south", "south ./north")).exit_code == 0
+    expect run_command(send_command("south.cap ./north.cap")).exit_code == 0
     expect inbox(later, "ann") == []
   })
 }
 
 test "the next pass gets a digest, even if it too has no valid frame" with scenarios {
-  with_pass(() => {
-    (command, since) = (send_command(), checkpoint())
-    for name in ["north", "south"] { write_file(name, "") }
+  on_machine(two_entries, () => {
+    (command, since) = (send_command(both), checkpoint())
+    for name in ["north.cap", "south.cap"] { write_file(name, "") }
     expect run_command(command).exit_code == 0
 
     scenarios.wait(90m)
-    write_file(each("north", "south"), each("", "noise"))
+    write_file(each("north.cap", "south.cap"), each("", "noise"))
     expect run_command(command).exit_code == 0
     expect inbox(since, "ann").size == 2
   })
 }
 
 test "two runs at once send each mail once" with scenarios {
-  with_pass(() => {
-    (command, since) = (send_command(), checkpoint())
+  on_machine(two_entries, () => {
+    (command, since) = (send_command(both), checkpoint())
     codes = simulate(only: [], () => tasks.map_index(2, _ => run_command(command).exit_code))
     expect codes == [0, 0]
-    expect inbox(since, "ann") == subjects
+    expect inbox(since, "ann") == two_entries_subjects
   })
 }
 
 test "whatever fails, a second run completes the mail, in order" with scenarios {
-  with_pass(() => {
-    (command, since) = (send_command(), checkpoint())
+  on_machine(two_entries, () => {
+    (command, since) = (send_command(both), checkpoint())
     _ = simulate(() => run_command(command))
     expect run_command(command).exit_code == 0
-
-    // A mail is repeated if the fault came between sending it and logging it. Its Message-ID is the
-    // same, so look at what a mailbox that hides second copies would show.
-    var shown = Map<Text, Text>()
-    for mail in since.outgoing_calls("MAIL") {
-      shown[mail.header("message-id")] = mail.header("subject")
-    }
-
-    expect shown.values() == subjects
+    expect subjects_without_copies(since) == two_entries_subjects
   })
 }
 
 test "a line of the sent log that was cut short loses no alert, and spoils no other line"
     with scenarios {
-  with_pass(() => {
-    (command, since) = (send_command("--sent-log log"), checkpoint())
+  on_machine(two_entries, () => {
+    (command, since) = (send_command(both, "--sent-log log"), checkpoint())
     line = "alert-1799280020-1 <ann@example.com>"
     part = line[..each(1..line.size)]
     write_file("log", part)
     expect run_command(command).exit_code == 0
-    expect inbox(since, "ann") == subjects
+    expect inbox(since, "ann") == two_entries_subjects
     expect (read_file("log") else "").starts_with("{part}\n{line}\nalert-")
   })
 }
 
 test "a full disk holds up no mail" with scenarios {
-  with_pass(() => {
-    (command, since) = (send_command(), checkpoint())
+  on_machine(two_entries, () => {
+    (command, since) = (send_command(both), checkpoint())
     write_file("sent-mail.log", "")
     set_disk_fault(:full)
     run = run_command(command)
     expect run.exit_code == 0
     expect run.stderr.count("warning: another run may send") == 3
-    expect inbox(since, "ann") == subjects
+    expect inbox(since, "ann") == two_entries_subjects
   })
 }
 
 test "a full disk holds up no mail even if the log's last line was cut short" with scenarios {
-  with_pass(() => {
-    (command, since) = (send_command(), checkpoint())
+  on_machine(two_entries, () => {
+    (command, since) = (send_command(both), checkpoint())
     write_file("sent-mail.log", "alert-17")
     set_disk_fault(:full)
     expect run_command(command).exit_code == 0
-    expect inbox(since, "ann") == subjects
+    expect inbox(since, "ann") == two_entries_subjects
   })
 }
 
 test "nothing is sent if the log can't be opened" with scenarios {
-  with_pass(() => {
-    (command, since) = (send_command("--sent-log missing/log"), checkpoint())
+  on_machine(two_entries, () => {
+    (command, since) = (send_command(both, "--sent-log missing/log"), checkpoint())
     run = run_command(command)
     expect run.exit_code == 2
     expect run.stderr.starts_with("beacon-mail: can't open the sent log: ")
@@ -267,24 +250,24 @@ test "nothing is sent if the log can't be opened" with scenarios {
 }
 
 test "the log knows a recipient in any case, and a new one gets all the mail" with scenarios {
-  with_pass(() => {
-    (command, since) = (send_command(), checkpoint())
+  on_machine(two_entries, () => {
+    (command, since) = (send_command(both), checkpoint())
     expect run_command(command).exit_code == 0
     expect run_command("{command.replace("ann@", "ANN@")} --to bo@example.com").exit_code == 0
-    expect inbox(since, "bo") == subjects
+    expect inbox(since, "bo") == two_entries_subjects
     expect since.outgoing_calls("MAIL").size == 6
   })
 }
 
 test "what an old log records of a pass with a reset isn't sent again" with scenarios {
-  with_pass(() => {
-    write_file("north", file_of([
+  on_machine(two_entries, () => {
+    write_file("north.cap", file_of([
       beacon_at(start_time, 100, nominal),
       beacon_at(start_time + 10, 101, safe),
       beacon_at(start_time + 20, 102, nominal),
       beacon_at(0, 0, safe),
     ]))
-    write_file("south", "")
+    write_file("south.cap", "")
 
     // A build that knew nothing of resets wrote this, and missed the entry from nominal at time 0.
     write_file(
@@ -296,38 +279,38 @@ test "what an old log records of a pass with a reset isn't sent again" with scen
 
         """,
     )
-    (command, since) = (send_command(), checkpoint())
+    (command, since) = (send_command(both), checkpoint())
     expect run_command(command).exit_code == 0
     expect inbox(since, "ann") == ["SAFE MODE entered at 1970-01-01T00:00:00Z"]
   })
 }
 
 test "what a run has logged survives a power cut" with scenarios {
-  with_pass(() => {
-    (command, since) = (send_command(), checkpoint())
+  on_machine(two_entries, () => {
+    (command, since) = (send_command(both), checkpoint())
     expect run_command(command).exit_code == 0
     scenarios.power_loss()
     expect run_command(command).exit_code == 0
-    expect inbox(since, "ann") == subjects
+    expect inbox(since, "ann") == two_entries_subjects
   })
 }
 
 test "the sent log can't be a capture file" with scenarios {
-  with_pass(() => {
-    run = run_command(send_command("--sent-log south"))
+  on_machine(two_entries, () => {
+    run = run_command(send_command(both, "--sent-log south.cap"))
     expect run.exit_code == 2
     expect run.stderr == "beacon-mail: the sent log can't be one of the capture files\n"
   })
 }
 
 test "another pass's capture is refused as the sent log, and left unchanged" with scenarios {
-  with_pass(() => {
+  on_machine(two_entries, () => {
     last_pass = file_of([beacon(0, nominal)])
     write_file("old.cap", last_pass)
-    (command, since) = (send_command("--sent-log old.cap"), checkpoint())
+    (command, since) = (send_command(both, "--sent-log old.cap"), checkpoint())
     expect run_command(command) == CommandResult {
       exit_code: 2,
-      stdout: "{subjects.join("\n")}\n",
+      stdout: "{two_entries_subjects.join("\n")}\n",
       stderr: "beacon-mail: \"old.cap\" isn't a sent log\n",
     }
 
@@ -338,19 +321,14 @@ test "another pass's capture is refused as the sent log, and left unchanged" wit
 
 // Sends a silent pass through a relay that's down, so a log that's accepted gives exit code 1.
 fn check_log(name: Str, contents: Str, exit_code: u8, error_has: Str) {
-  scenarios.run(
-    main,
-    autostart: false,
-    files: [("north", ""), ("south", ""), (name, contents)],
-    () => {
-      command = send_command(if name == "sent-mail.log" { "" } else { "--sent-log {name}" })
-      set_peer("smtp", :down, optional: exit_code == 2)  // A refusal never reaches the relay.
-      run = run_command(command)
-      expect (run.exit_code, run.stdout) == (exit_code, "Pass digest: no valid frames\n")
-      expect run.stderr.contains(error_has)
-      expect read_file(name) == contents
-    },
-  )
+  on_machine(silent_pass + [(name, contents)], () => {
+    command = send_command(both, if name == "sent-mail.log" { "" } else { "--sent-log {name}" })
+    set_peer("smtp", :down, optional: exit_code == 2)  // A refusal never reaches the relay.
+    run = run_command(command)
+    expect (run.exit_code, run.stdout) == (exit_code, "Pass digest: no valid frames\n")
+    expect run.stderr.contains(error_has)
+    expect read_file(name) == contents
+  })
 }
 
 test "a file isn't a sent log just because a later line could be in one" with scenarios {
@@ -401,11 +379,12 @@ test "any file is used if it begins as a sent log does, and otherwise refused an
   }
 
   for at in zeros_at { file.insert(min(at, file.size), 0) }
-  with_pass(() => {
+  on_machine(two_entries, () => {
     write_file("log", file)
-    (command, since) = (send_command("--sent-log log"), checkpoint())
+    (command, since) = (send_command(both, "--sent-log log"), checkpoint())
     run = run_command(command)
-    expect (run.exit_code, inbox(since, "ann")) == if is_log { (0, subjects) } else { (2, []) }
+    expect (run.exit_code, inbox(since, "ann"))
+      == if is_log { (0, two_entries_subjects) } else { (2, []) }
     expect is_log or read_file_bytes("log") == file
   })
 }
@@ -413,22 +392,17 @@ test "any file is used if it begins as a sent log does, and otherwise refused an
 test "a file of one short line is a sent log only if that is blank or could start a key"
     with scenarios {
   byte = u8(each(0..256))
-  with_pass(() => {
+  on_machine(two_entries, () => {
     write_file("log", concat(["\n\0", [byte], "\n"]))
     is_log = byte is 0 | '\n' | '\r' | 'a' | 'd'
-    expect run_command(send_command("--sent-log log")).exit_code == if is_log { 0 } else { 2 }
+    expect run_command(send_command(both, "--sent-log log")).exit_code == if is_log { 0 } else { 2 }
   })
-}
-
-fn with_silent_pass(scene: fn()) {
-  files: [(Str, [u8])] = [("north", ""), ("south", ""), ("notes.txt", "Pass 412: nothing heard\n")]
-  scenarios.run(main, autostart: false, files: files, scene)
 }
 
 test "--verbose shows an attempt to connect that fails, and then the error" with scenarios {
   options = each("--tls off", "--tls implicit --history past")
-  with_silent_pass(() => {
-    (command, relay) = (send_command(options), mail_relay_address("smtp"))
+  on_machine(silent_pass, () => {
+    (command, relay) = (send_command(both, options), mail_relay_address("smtp"))
     set_peer("smtp", :down)
     (plain, run) = (run_command(command), run_command(command.replace("send", "send --verbose")))
     expect run == CommandResult {
@@ -442,26 +416,27 @@ test "--verbose shows an attempt to connect that fails, and then the error" with
 }
 
 test "--verbose shows nothing of a run that doesn't try to connect" with scenarios {
-  with_silent_pass(() => {
-    expect run_command(send_command("--tls off --sent-log notes.txt --verbose")) == CommandResult {
-      exit_code: 2,
-      stdout: "Pass digest: no valid frames\n",
-      stderr: "beacon-mail: \"notes.txt\" isn't a sent log\n",
-    }
+  on_machine(silent_pass + [("notes.txt", "Pass 412: nothing heard\n")], () => {
+    expect run_command(send_command(both, "--tls off --sent-log notes.txt --verbose"))
+      == CommandResult {
+        exit_code: 2,
+        stdout: "Pass digest: no valid frames\n",
+        stderr: "beacon-mail: \"notes.txt\" isn't a sent log\n",
+      }
   })
 }
 
 test "preview doesn't take --verbose" with scenarios {
-  with_silent_pass(() => {
-    run = run_command("preview north --verbose")
+  on_machine(silent_pass, () => {
+    run = run_command("preview north.cap --verbose")
     expect (run.exit_code, run.stdout) == (2, "")
     expect run.stderr.contains("verbose")
   })
 }
 
 test "--verbose only adds its lines, whatever the relay does" with scenarios {
-  with_pass(() => {
-    (command, since) = (send_command(), checkpoint())
+  on_machine(two_entries, () => {
+    (command, since) = (send_command(both), checkpoint())
     set_peer("smtp", each(:ok, :down, :stall, :drop, :status(451), :status(550)))
     plain = run_command("{command} --sent-log plain.log --history plain.past")
     (plain_inbox, later) = (inbox(since, "ann"), checkpoint())
@@ -477,11 +452,11 @@ test "--verbose only adds its lines, whatever the relay does" with scenarios {
 }
 
 test "a warning about the sent log follows the conversation for its mail" with scenarios {
-  with_pass(() => {
+  on_machine(two_entries, () => {
     write_file("sent-mail.log", "")
     set_disk_fault(:full)
-    run = run_command(send_command("--verbose"))
-    for subject in subjects {
+    run = run_command(send_command(both, "--verbose"))
+    for subject in two_entries_subjects {
       expect run.stderr.contains(
         "> QUIT\nbeacon-mail: warning: another run may send \"{subject}\" again"
       )
@@ -490,10 +465,10 @@ test "a warning about the sent log follows the conversation for its mail" with s
 }
 
 test "each 22 bytes of noise count as a failed frame, and so does any rest" with scenarios {
-  with_silent_pass(() => {
-    (north, south) = ("x".repeat(22), "x".repeat(23))
-    write_file("north.cap", north)
-    write_file("s.cap", south)
+  on_machine(silent_pass, () => {
+    (whole, with_rest) = ("x".repeat(22), "x".repeat(23))
+    write_file("north.cap", whole)
+    write_file("s.cap", with_rest)
     stdout = """
       Subject: Pass digest: no valid frames
 
@@ -506,7 +481,7 @@ test "each 22 bytes of noise count as a failed frame, and so does any rest" with
 
       """
     expect run_command("preview north.cap s.cap") == CommandResult { stdout }
-    expect read_file("north.cap") == north and read_file("s.cap") == south
+    expect read_file("north.cap") == whole and read_file("s.cap") == with_rest
   })
 }
 
@@ -516,23 +491,23 @@ test "a missing capture or a bad option stops a send before it prints anything" 
     ("--to bo", "isn't an email address"),
     ("--user ops", "--user can't be used with --tls off"),
   )
-  with_silent_pass(() => {
-    run = run_command(send_command("--tls off {options}"))
+  on_machine(silent_pass, () => {
+    run = run_command(send_command(both, "--tls off {options}"))
     expect (run.exit_code, run.stdout) == (2, "")
     expect run.stderr.contains(error)
-    expect read_file("north") == ""
+    expect read_file("north.cap") == ""
   })
 }
 
 test "an empty capture is refused as the sent log, however it's spelled" with scenarios {
-  with_silent_pass(() => {
-    expect run_command(send_command("--tls off --sent-log ./north")) == CommandResult {
+  on_machine(silent_pass, () => {
+    expect run_command(send_command(both, "--tls off --sent-log ./north.cap")) == CommandResult {
       exit_code: 2,
       stdout: "Pass digest: no valid frames\n",
       stderr: "beacon-mail: the sent log can't be one of the capture files\n",
     }
 
-    expect read_file("north") == ""
+    expect read_file("north.cap") == ""
   })
 }
 
