@@ -2,15 +2,15 @@
 import shlex
 import tasks
 import server/scenarios {
-  CommandResult, checkpoint, mail_relay_address, run_command, set_certificate_problem, read_file,
-  read_file_bytes, set_disk_fault, set_peer, write_file,
-}
-import ./command/machine {
-  both, inbox, subjects_without_copies, on_machine, send_command, silent_pass, two_entries,
-  two_entries_subjects,
+  CommandResult, checkpoint, mail_relay_address, read_file, read_file_bytes, run_command,
+  set_certificate_problem, set_disk_fault, set_peer, write_file,
 }
 import ./frame
 import ./samples { beacon, beacon_at, file_of, nominal, safe, start_time }
+import ./command/machine {
+  both, inbox, on_machine, one_entry, send_command, send_pass, silent_pass, subjects_without_copies,
+  two_entries, two_entries_subjects,
+}
 
 test "preview prints the pass's mail in order" with scenarios {
   on_machine(two_entries, () => {
@@ -513,4 +513,13 @@ test "an empty capture is refused as the sent log, however it's spelled" with sc
 
 test "a sent log may have a byte order mark, and lines that end in CR LF" with scenarios {
   check_log("team.log", "\u{feff}alert-1799280020-1 <ann@example.com>\r\n", 1, "relay")
+}
+
+test "a history is refused as the sent log" with scenarios {
+  on_machine(silent_pass, () => {
+    _ = send_pass(one_entry)
+    before = read_file_bytes("past")
+    expect run_command(send_command("north.cap", "--sent-log past")).exit_code == 2
+    expect read_file_bytes("past") == before
+  })
 }
