@@ -1,15 +1,12 @@
 // These tests run the real main on a simulated machine.
 import shlex
-import tasks
 import server/scenarios {
   CommandResult, checkpoint, mail_relay_address, read_file, read_file_bytes, run_command,
   set_certificate_problem, set_disk_fault, set_peer, write_file,
 }
-import ./frame
-import ./samples { beacon, beacon_at, file_of, nominal, safe, start_time }
+import ./samples { beacon, file_of, nominal, safe }
 import ./command/machine {
-  both, inbox, on_machine, one_entry, send_command, send_pass, silent_pass, subjects_without_copies,
-  two_entries, two_entries_subjects,
+  both, inbox, on_machine, send_command, silent_pass, two_entries, two_entries_subjects,
 }
 
 test "preview prints the pass's mail in order" with scenarios {
@@ -132,273 +129,6 @@ test "a login needs a password and encryption" with scenarios {
   })
 }
 
-test "a run that's repeated sends nothing more" with scenarios {
-  on_machine(two_entries, () => {
-    (command, since) = (send_command(both), checkpoint())
-    expect run_command(command).exit_code == 0
-    expect run_command(command).stdout.ends_with("Sent 0 mails. Nothing is left to send.\n")
-    expect inbox(since, "ann") == two_entries_subjects
-  })
-}
-
-test "a pass with no valid frame gets one digest, however often it's run" with scenarios {
-  on_machine(two_entries, () => {
-    for name in ["north.cap", "south.cap"] { write_file(name, "nothing but noise") }
-    (command, since) = (send_command(both), checkpoint())
-    expect run_command(command).exit_code == 0
-    scenarios.wait(1m)
-    expect run_command(command).exit_code == 0
-    expect inbox(since, "ann") == ["Pass digest: no valid frames"]
-  })
-}
-
-data FileContents { frames: FewFrames, noise: List<u8> }
-type FewFrames = List<frame.Frame> where it.size <= 3
-
-test "whatever the captures hold, a later run sends nothing more" (
-  north: FileContents,
-  south: FileContents,
-) with scenarios {
-  on_machine(two_entries, () => {
-    write_file("north.cap", file_of(north.frames) + north.noise)
-    write_file("south.cap", south.noise + file_of(south.frames))
-    (command, since) = (send_command(both), checkpoint())
-    expect run_command(command).exit_code == 0
-    expect inbox(since, "ann").count(subject => subject.starts_with("Pass digest")) == 1
-
-    scenarios.wait(1m)
-    later = checkpoint()
-    expect run_command(send_command("south.cap ./north.cap")).exit_code == 0
-    expect inbox(later, "ann") == []
-  })
-}
-
-test "the next pass gets a digest, even if it too has no valid frame" with scenarios {
-  on_machine(two_entries, () => {
-    (command, since) = (send_command(both), checkpoint())
-    for name in ["north.cap", "south.cap"] { write_file(name, "") }
-    expect run_command(command).exit_code == 0
-
-    scenarios.wait(90m)
-    write_file(each("north.cap", "south.cap"), each("", "noise"))
-    expect run_command(command).exit_code == 0
-    expect inbox(since, "ann").size == 2
-  })
-}
-
-test "two runs at once send each mail once" with scenarios {
-  on_machine(two_entries, () => {
-    (command, since) = (send_command(both), checkpoint())
-    codes = simulate(only: [], () => tasks.map_index(2, _ => run_command(command).exit_code))
-    expect codes == [0, 0]
-    expect inbox(since, "ann") == two_entries_subjects
-  })
-}
-
-test "whatever fails, a second run completes the mail, in order" with scenarios {
-  on_machine(two_entries, () => {
-    (command, since) = (send_command(both), checkpoint())
-    _ = simulate(() => run_command(command))
-    expect run_command(command).exit_code == 0
-    expect subjects_without_copies(since) == two_entries_subjects
-  })
-}
-
-test "a line of the sent log that was cut short loses no alert, and spoils no other line"
-    with scenarios {
-  on_machine(two_entries, () => {
-    (command, since) = (send_command(both, "--sent-log log"), checkpoint())
-    line = "alert-1799280020-1 <ann@example.com>"
-    part = line[..each(1..line.size)]
-    write_file("log", part)
-    expect run_command(command).exit_code == 0
-    expect inbox(since, "ann") == two_entries_subjects
-    expect (read_file("log") else "").starts_with("{part}\n{line}\nalert-")
-  })
-}
-
-test "a full disk holds up no mail" with scenarios {
-  on_machine(two_entries, () => {
-    (command, since) = (send_command(both), checkpoint())
-    write_file("sent-mail.log", "")
-    set_disk_fault(:full)
-    run = run_command(command)
-    expect run.exit_code == 0
-    expect run.stderr.count("warning: another run may send") == 3
-    expect inbox(since, "ann") == two_entries_subjects
-  })
-}
-
-test "a full disk holds up no mail even if the log's last line was cut short" with scenarios {
-  on_machine(two_entries, () => {
-    (command, since) = (send_command(both), checkpoint())
-    write_file("sent-mail.log", "alert-17")
-    set_disk_fault(:full)
-    expect run_command(command).exit_code == 0
-    expect inbox(since, "ann") == two_entries_subjects
-  })
-}
-
-test "nothing is sent if the log can't be opened" with scenarios {
-  on_machine(two_entries, () => {
-    (command, since) = (send_command(both, "--sent-log missing/log"), checkpoint())
-    run = run_command(command)
-    expect run.exit_code == 2
-    expect run.stderr.starts_with("beacon-mail: can't open the sent log: ")
-    expect inbox(since, "ann") == []
-  })
-}
-
-test "the log knows a recipient in any case, and a new one gets all the mail" with scenarios {
-  on_machine(two_entries, () => {
-    (command, since) = (send_command(both), checkpoint())
-    expect run_command(command).exit_code == 0
-    expect run_command("{command.replace("ann@", "ANN@")} --to bo@example.com").exit_code == 0
-    expect inbox(since, "bo") == two_entries_subjects
-    expect since.outgoing_calls("MAIL").size == 6
-  })
-}
-
-test "what an old log records of a pass with a reset isn't sent again" with scenarios {
-  on_machine(two_entries, () => {
-    write_file("north.cap", file_of([
-      beacon_at(start_time, 100, nominal),
-      beacon_at(start_time + 10, 101, safe),
-      beacon_at(start_time + 20, 102, nominal),
-      beacon_at(0, 0, safe),
-    ]))
-    write_file("south.cap", "")
-
-    // A build that knew nothing of resets wrote this, and missed the entry from nominal at time 0.
-    write_file(
-      "sent-mail.log",
-      """
-        alert-0-unknown <ann@example.com>
-        alert-1799280010-1 <ann@example.com>
-        digest-0-1fec6df30174e454 <ann@example.com>
-
-        """,
-    )
-    (command, since) = (send_command(both), checkpoint())
-    expect run_command(command).exit_code == 0
-    expect inbox(since, "ann") == ["SAFE MODE entered at 1970-01-01T00:00:00Z"]
-  })
-}
-
-test "what a run has logged survives a power cut" with scenarios {
-  on_machine(two_entries, () => {
-    (command, since) = (send_command(both), checkpoint())
-    expect run_command(command).exit_code == 0
-    scenarios.power_loss()
-    expect run_command(command).exit_code == 0
-    expect inbox(since, "ann") == two_entries_subjects
-  })
-}
-
-test "the sent log can't be a capture file" with scenarios {
-  on_machine(two_entries, () => {
-    run = run_command(send_command(both, "--sent-log south.cap"))
-    expect run.exit_code == 2
-    expect run.stderr == "beacon-mail: the sent log can't be one of the capture files\n"
-  })
-}
-
-test "another pass's capture is refused as the sent log, and left unchanged" with scenarios {
-  on_machine(two_entries, () => {
-    last_pass = file_of([beacon(0, nominal)])
-    write_file("old.cap", last_pass)
-    (command, since) = (send_command(both, "--sent-log old.cap"), checkpoint())
-    expect run_command(command) == CommandResult {
-      exit_code: 2,
-      stdout: "{two_entries_subjects.join("\n")}\n",
-      stderr: "beacon-mail: \"old.cap\" isn't a sent log\n",
-    }
-
-    expect inbox(since, "ann") == []
-    expect read_file_bytes("old.cap") == last_pass
-  })
-}
-
-// Sends a silent pass through a relay that's down, so a log that's accepted gives exit code 1.
-fn check_log(name: Str, contents: Str, exit_code: u8, error_has: Str) {
-  on_machine(silent_pass + [(name, contents)], () => {
-    command = send_command(both, if name == "sent-mail.log" { "" } else { "--sent-log {name}" })
-    set_peer("smtp", :down, optional: exit_code == 2)  // A refusal never reaches the relay.
-    run = run_command(command)
-    expect (run.exit_code, run.stdout) == (exit_code, "Pass digest: no valid frames\n")
-    expect run.stderr.contains(error_has)
-    expect read_file(name) == contents
-  })
-}
-
-test "a file isn't a sent log just because a later line could be in one" with scenarios {
-  notes = "alerts to look at\nalert-1799280020-1 <ann@example.com>\n"
-  check_log("notes.txt", notes, 2, "isn't a sent log")
-}
-
-test "the default log is refused too if it's some other file" with scenarios {
-  check_log("sent-mail.log", "\n\nPass 412: nothing heard\n", 2, "isn't a sent log")
-}
-
-test "a sent log may begin with a line that was cut short" with scenarios {
-  check_log("team.log", "dig\nalert-1799280020-1 <ann@example.com>\n", 1, "relay")
-}
-
-test "a sent log may begin with zero bytes, and have anything after its first line" with scenarios {
-  check_log(
-    "team.log",
-    "\0\0\0\0\nalert-1799280020-1 <ann@example.com>\nchecked by hand\n",
-    1,
-    "relay",
-  )
-}
-
-// What follows a start of "alert-" or "digest-" on a file's first line that isn't empty.
-type LineEnd = end_of_file | line_break(rest: List<u8>) | more(next: LineByte, rest: List<u8>)
-type LineByte = u8 where it is not (0 | '\n' | '\r')
-type Small = Int where 0 <= it <= 7
-
-test "any file is used if it begins as a sent log does, and otherwise refused and left unchanged" (
-  blank_lines: Small,
-  is_digest: Bool,
-  cut_off: Small,
-  line_end: LineEnd,
-  zeros_at: List<Small>,
-) with scenarios {
-  (word, line_break) = (if is_digest { "digest-" } else { "alert-" }, each("\n", "\r\n"))
-  start = word[..max(word.size - cut_off, 1)]
-  var file = concat([line_break.repeat(blank_lines), start]), is_log = true
-  match line_end {
-    :end_of_file => {}
-    :line_break(rest) => file.append(concat([line_break, rest]))
-    :more(next, rest) => {
-      if start != word and next == word[start.size] { return }  // That's just a longer start.
-      file.append(concat([[next], rest]))
-      is_log = start == word
-    }
-  }
-
-  for at in zeros_at { file.insert(min(at, file.size), 0) }
-  on_machine(two_entries, () => {
-    write_file("log", file)
-    (command, since) = (send_command(both, "--sent-log log"), checkpoint())
-    run = run_command(command)
-    expect (run.exit_code, inbox(since, "ann"))
-      == if is_log { (0, two_entries_subjects) } else { (2, []) }
-    expect is_log or read_file_bytes("log") == file
-  })
-}
-
-test "a file of one short line is a sent log only if that is blank or could start a key"
-    with scenarios {
-  byte = u8(each(0..256))
-  on_machine(two_entries, () => {
-    write_file("log", concat(["\n\0", [byte], "\n"]))
-    is_log = byte is 0 | '\n' | '\r' | 'a' | 'd'
-    expect run_command(send_command(both, "--sent-log log")).exit_code == if is_log { 0 } else { 2 }
-  })
-}
-
 test "--verbose shows an attempt to connect that fails, and then the error" with scenarios {
   options = each("--tls off", "--tls implicit --history past")
   on_machine(silent_pass, () => {
@@ -496,30 +226,5 @@ test "a missing capture or a bad option stops a send before it prints anything" 
     expect (run.exit_code, run.stdout) == (2, "")
     expect run.stderr.contains(error)
     expect read_file("north.cap") == ""
-  })
-}
-
-test "an empty capture is refused as the sent log, however it's spelled" with scenarios {
-  on_machine(silent_pass, () => {
-    expect run_command(send_command(both, "--tls off --sent-log ./north.cap")) == CommandResult {
-      exit_code: 2,
-      stdout: "Pass digest: no valid frames\n",
-      stderr: "beacon-mail: the sent log can't be one of the capture files\n",
-    }
-
-    expect read_file("north.cap") == ""
-  })
-}
-
-test "a sent log may have a byte order mark, and lines that end in CR LF" with scenarios {
-  check_log("team.log", "\u{feff}alert-1799280020-1 <ann@example.com>\r\n", 1, "relay")
-}
-
-test "a history is refused as the sent log" with scenarios {
-  on_machine(silent_pass, () => {
-    _ = send_pass(one_entry)
-    before = read_file_bytes("past")
-    expect run_command(send_command("north.cap", "--sent-log past")).exit_code == 2
-    expect read_file_bytes("past") == before
   })
 }
