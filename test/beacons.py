@@ -1,7 +1,5 @@
-"""What the scripts share. Frames are built from the documented layout, without the program's code."""
-import os
+"""Builds frames from the documented layout, without the program's code."""
 import struct
-import subprocess
 import zlib
 
 NOMINAL, PAYLOAD, SAFE = 1, 2, 4
@@ -17,13 +15,3 @@ def beacon(counter, mode, flags=0, millivolts=7400, tenths=215, start=START_TIME
 def write_capture(name, frames):
     with open(name, "wb") as file:
         file.write(b"".join(frames))
-
-
-def run(arguments, **environment):
-    return subprocess.run(
-        [os.environ["PROGRAM"], *arguments.split()],
-        env={**os.environ, **environment},
-        capture_output=True,
-        text=True,
-        timeout=60,
-    )

@@ -2,24 +2,20 @@
 """Checks that a run's mail and outcome are the same, whatever is wrong with standard error."""
 import itertools
 import os
-import socket
 import subprocess
 import time
 
 from beacons import NOMINAL, SAFE, beacon, write_capture
-from fake_relay import Relay
-from streams import full_pipe, sending, wait_for_mails
+from fake_relay import Relay, SilentRelay
+from program import BO, sending
+from streams import closed_pipe, full_pipe
 
 write_capture("north.cap", [beacon(1, NOMINAL), beacon(2, SAFE)])
 
 
-def start(address, options, errors, shell_redirect=""):
-    arguments = (
-        f"send north.cap --relay {address} --tls off --from ops@example.com --to ann@example.com"
-        f" --to bo@example.com --sent-log {address}.log --history {address}.past {options}"
-    )
-    command = ["sh", "-c", f'exec "$PROGRAM" {arguments} {shell_redirect}']
-    return subprocess.Popen(command, stdout=subprocess.PIPE, stderr=errors)
+def start(relay, options, errors, shell_redirect=""):
+    options = f"--to {BO} --history {relay.address}.past {options}"
+    return sending(relay, options, "north.cap", subprocess.PIPE, errors, shell_redirect)
 
 
 def outcome(options, refused, errors, shell_redirect=""):
@@ -27,25 +23,20 @@ def outcome(options, refused, errors, shell_redirect=""):
     relay = Relay("off")
     relay.refused = refused
     relay.extensions = f"250-{'x' * 500}\r\n" * 90 + "250 ok"  # Two of these fill a pipe.
-    program = start(relay.address, options, errors, shell_redirect)
-    try:
+    with start(relay, options, errors, shell_redirect) as program:
         exit_code = program.wait(timeout=60)
-    finally:
-        program.kill()
     mails = [(to, mail["Subject"], mail.get_payload()) for to, mail in relay.mails]
     files = [open(f"{relay.address}.{kind}", "rb").read() for kind in ["log", "past"]]
     return exit_code, program.stdout.read(), mails, files
 
 
-for refused in [set(), {"bo@example.com"}]:
+for refused in [set(), {BO}]:
     expected = outcome("", refused, subprocess.DEVNULL)
     assert (expected[0], len(expected[2])) == (1 if refused else 0, 2), expected
 
-    reader, closed_pipe = os.pipe()
-    os.close(reader)
     unread, stalled_pipe, _ = full_pipe()
     broken = {
-        "a closed pipe": (closed_pipe, ""),
+        "a closed pipe": (closed_pipe(), ""),
         "no descriptor": (None, "2>&-"),
         "a pipe that's full already": (stalled_pipe, ""),
         "a pipe that the transcript fills": (subprocess.PIPE, ""),
@@ -57,23 +48,18 @@ for refused in [set(), {"bo@example.com"}]:
         assert outcome("--verbose", refused, errors, shell_redirect) == expected, (name, refused)
 
 # A reader who has only paused gets every line in order, without waiting for the relay to go on.
-with socket.create_server(("127.0.0.1", 0)) as listener:
-    listener.settimeout(30)
-    address = f"127.0.0.1:{listener.getsockname()[1]}"
-    reader, writer, size = full_pipe()
-    with start(address, "--verbose", writer) as program:
-        os.close(writer)
-        with listener.accept()[0] as connection:
-            connection.sendall(b"220 ready\r\n")
-            assert connection.makefile("rb").readline() == b"EHLO example.com\r\n"
-            lines = f"* connecting to {address}\n< 220 ready\n> EHLO example.com\n".encode()
-            assert reader.read(size + len(lines))[size:] == lines
-        assert reader.read() == b"beacon-mail: the relay closed the connection\n"
+relay = SilentRelay()
+reader, writer, size = full_pipe()
+with start(relay, "--verbose", writer):
+    os.close(writer)
+    with relay.keeping_silent() as lines:
+        assert reader.read(size + len(lines))[size:] == lines
+    assert reader.read() == b"beacon-mail: the relay closed the connection\n"
 
 # So does one who comes back just after the last mail.
 relay = Relay("off")
 reader, writer, size = full_pipe()
-with start(relay.address, "--verbose", writer) as program:
+with start(relay, "--verbose", writer) as program:
     os.close(writer)
     assert any(line.startswith(b"Sent 2 mails.") for line in program.stdout)
     shown = reader.read()[size:]
@@ -82,18 +68,18 @@ with start(relay.address, "--verbose", writer) as program:
 # No warning or refusal holds up the mail that comes after it, with or without --verbose. Without
 # it, the run waits for its reader in the end, so that none of them is lost.
 TROUBLES = {
-    "a refusal": ("--to bo@example.com", subprocess.DEVNULL, b"450 mailbox"),
+    "a refusal": (f"--to {BO}", subprocess.DEVNULL, b"450 mailbox"),
     "the history": ("--history gone/past", subprocess.DEVNULL, b"Run it again"),
-    "lost output": ("", closed_pipe, b"output was lost"),
+    "lost output": ("", closed_pipe(), b"output was lost"),
 }
 for name, option in itertools.product(TROUBLES, ["", "--verbose"]):
     options, output, words = TROUBLES[name]
     relay = Relay("off")
-    relay.refused = {"bo@example.com"}
+    relay.refused = {BO}
     reader, writer, size = full_pipe()
-    with sending("north.cap", relay, f"{options} {option}", output, writer) as program:
+    with sending(relay, f"{options} {option}", stdout=output, stderr=writer) as program:
         os.close(writer)
-        wait_for_mails(relay, 2, (name, option))
+        relay.wait_for_mails(2, (name, option))
         if (name, option) == ("a refusal", ""):
             time.sleep(6)
         assert words in reader.read(), (name, option)

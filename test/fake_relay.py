@@ -1,5 +1,6 @@
-"""An SMTP relay on the loopback address, with real TLS, which ends with the script that made it."""
+"""SMTP relays on the loopback address, with real TLS, which end with the script that made them."""
 import base64
+import contextlib
 import email
 import socket
 import ssl
@@ -10,14 +11,41 @@ import time
 PASSWORD = "correct-horse-battery"
 
 
-def make_certificate():
-    """Writes relay.pem, which a run can trust through SSL_CERT_FILE, and relay.key."""
+def make_certificate(name="relay"):
+    """Writes NAME.key and NAME.pem, and returns the latter, which a run can be told to trust.
+
+    A Relay only uses the pair named "relay", so a run that trusts another won't trust the Relay.
+    """
     command = (
         "openssl req -x509 -newkey ec -pkeyopt ec_paramgen_curve:P-256 -nodes -days 2"
         " -subj /CN=relay -addext subjectAltName=IP:127.0.0.1"
-        " -addext basicConstraints=critical,CA:FALSE -keyout relay.key -out relay.pem"
+        f" -addext basicConstraints=critical,CA:FALSE -keyout {name}.key -out {name}.pem"
     )
     subprocess.run(command.split(), check=True, capture_output=True)
+    return f"{name}.pem"
+
+
+def listen():
+    """Returns a listener on a free port, and its address."""
+    listener = socket.create_server(("127.0.0.1", 0))
+    return listener, f"127.0.0.1:{listener.getsockname()[1]}"
+
+
+class SilentRelay:
+    """Greets one run, and then says nothing more."""
+
+    def __init__(self):
+        self.tls = "off"
+        self.listener, self.address = listen()
+        self.listener.settimeout(30)
+
+    @contextlib.contextmanager
+    def keeping_silent(self):
+        """Yields what --verbose has shown once the run is waiting, and then hangs up."""
+        with self.listener, self.listener.accept()[0] as connection:
+            connection.sendall(b"220 ready\r\n")
+            assert connection.makefile("rb").readline() == b"EHLO example.com\r\n"
+            yield f"* connecting to {self.address}\n< 220 ready\n> EHLO example.com\n".encode()
 
 
 class Relay:
@@ -33,12 +61,17 @@ class Relay:
         self.conversations = []  # the commands of each connection
         self.logins = []
         self.mails = []  # (recipients, message)
-        self.listener = socket.create_server(("127.0.0.1", 0))
-        self.address = f"127.0.0.1:{self.listener.getsockname()[1]}"
+        self.listener, self.address = listen()
         threading.Thread(target=self.serve, daemon=True).start()
 
     def inbox(self, recipient):
         return [" ".join(mail["Subject"].split()) for to, mail in self.mails if recipient in to]
+
+    def wait_for_mails(self, count, case):
+        deadline = time.monotonic() + 30
+        while len(self.mails) < count:
+            assert time.monotonic() < deadline, f"{len(self.mails)} of {count} mails came: {case}"
+            time.sleep(0.02)
 
     def serve(self):
         while True:

@@ -7,7 +7,8 @@ from concurrent.futures import ThreadPoolExecutor
 
 from beacons import NOMINAL, SAFE, beacon, write_capture
 from fake_relay import Relay
-from streams import KINDS, fill, read_to_end, sending, wait_for_mails
+from program import ANN, BO, sending
+from streams import KINDS, fill, read_to_end
 
 write_capture("long.cap", [beacon(n, SAFE if n % 2 else NOMINAL) for n in range(600)])
 write_capture("short.cap", [beacon(0, NOMINAL), beacon(1, SAFE)])
@@ -16,10 +17,10 @@ write_capture("next.cap", [beacon(1080, NOMINAL), beacon(1081, SAFE)])
 
 def send_next_pass(relay, case):
     count = len(relay.mails)
-    with sending("next.cap", relay) as program:
-        wait_for_mails(relay, count + 2, case)
+    with sending(relay, captures="next.cap") as program:
+        relay.wait_for_mails(count + 2, case)
         assert program.wait(30) == 0, case
-    assert relay.inbox("ann@example.com")[-2:] == [
+    assert relay.inbox(ANN)[-2:] == [
         "SAFE MODE entered at 2027-01-07T03:00:10Z",
         "Pass digest 2027-01-07T03:00:00Z: 1 safe-mode entry, last mode safe",
     ]
@@ -27,9 +28,9 @@ def send_next_pass(relay, case):
 
 relay = Relay("off")
 reader, writer = os.pipe()
-with sending("long.cap", relay, "--verbose", writer, writer) as first:
+with sending(relay, "--verbose", "long.cap", writer, writer) as first:
     os.close(writer)
-    wait_for_mails(relay, 301, "the first run")
+    relay.wait_for_mails(301, "the first run")
     send_next_pass(relay, "a long transcript")
     shown = read_to_end(reader)
     assert first.wait(30) == 0
@@ -39,7 +40,7 @@ with sending("long.cap", relay, "--verbose", writer, writer) as first:
 # Each way for a run to end has its options, its exit code and its last words.
 ENDINGS = {
     "sent": ("", 0, b"Sent 2 mails."),
-    "refused": ("--to bo@example.com", 1, b"not all of the mail was sent"),
+    "refused": (f"--to {BO}", 1, b"not all of the mail was sent"),
     "unconfirmed": ("", 1, b"the relay closed the connection"),
     "unrecorded": ("--history gone/past", 1, b"still has to be recorded"),
 }
@@ -55,7 +56,7 @@ def check_stuck_ending(case):
     def before_confirming(_):
         relay.confirms = (ending, len(relay.mails)) != ("unconfirmed", 2)
         if ending == "refused":
-            relay.refused = {"bo@example.com"}
+            relay.refused = {BO}
         if len(relay.mails) == 2:
             for _, writer in streams:
                 while fill(writer):
@@ -63,8 +64,8 @@ def check_stuck_ending(case):
                 os.close(writer)
 
     relay.before_confirming = before_confirming
-    with sending("short.cap", relay, f"{options} {option}", streams[0][1], streams[-1][1]) as first:
-        wait_for_mails(relay, 2, case)
+    with sending(relay, f"{options} {option}", "short.cap", streams[0][1], streams[-1][1]) as first:
+        relay.wait_for_mails(2, case)
         send_next_pass(relay, case)
         with ThreadPoolExecutor() as readers:
             shown = b"".join(readers.map(read_to_end, [reader for reader, _ in streams]))
@@ -81,10 +82,10 @@ def check_joined_lines(kind):
         relay = Relay("off")
         relay.extensions = f"250-{'x' * 500}\r\n" * 90 + "250 ok"
         reader, writer = kind()
-        with sending("short.cap", relay, "--verbose", writer, writer) as program:
+        with sending(relay, "--verbose", "short.cap", writer, writer) as program:
             os.close(writer)
             if pause:
-                wait_for_mails(relay, 2, kind)
+                relay.wait_for_mails(2, kind)
                 time.sleep(pause)
             outputs.append(read_to_end(reader).replace(relay.address.encode(), b"RELAY"))
             assert program.wait(30) == 0, kind

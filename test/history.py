@@ -2,23 +2,20 @@
 """Tries --history on a real disk, with links, a pipe and a folder that's missing."""
 import os
 
-from beacons import NOMINAL, SAFE, beacon, run, write_capture
+from beacons import NOMINAL, SAFE, beacon, write_capture
 from fake_relay import Relay
+from program import ANN, expect_failure, run, send
 
-ANN = "ann@example.com"
 relay = Relay("off")
 write_capture("north.cap", [beacon(1, NOMINAL), beacon(2, SAFE)])
 
 
-def send(options):
-    return run(
-        f"send north.cap --relay {relay.address} --tls off --from ops@example.com --to {ANN} {options}"
-    )
+def send_with(options):
+    return send(relay, options, without=["--sent-log"])
 
 
 def expect_refusal(options, message):
-    result = send(options)
-    assert (result.returncode, result.stderr) == (2, f"beacon-mail: {message}\n"), result
+    expect_failure(send_with(options), 2, f"beacon-mail: {message}\n")
     assert relay.mails == []
 
 
@@ -37,7 +34,7 @@ os.mkfifo("pipe")
 expect_refusal("--history pipe", '"pipe" isn\'t a history')
 
 # A history that can't be made holds up no mail.
-result = send("--history missing/past")
+result = send_with("--history missing/past")
 assert result.returncode == 1 and "missing from the history" in result.stderr, result
 assert len(relay.inbox(ANN)) == 2
 
@@ -45,7 +42,7 @@ assert len(relay.inbox(ANN)) == 2
 os.mkdir("store")
 os.symlink("store/past", "past")
 for _ in range(2):
-    result = send("--history past")
+    result = send_with("--history past")
     assert (result.returncode, result.stderr) == (0, ""), result
 assert os.path.islink("past") and os.listdir("store") == ["past"]
 write_capture("north.cap", [beacon(570, SAFE)])
@@ -56,12 +53,12 @@ relay = Relay("off")
 write_capture("north.cap", [beacon(0, NOMINAL), beacon(1, SAFE)])
 os.remove("past")
 os.symlink("gone/past", "past")
-result = send("--history past --sent-log new.log")
+result = send_with("--history past --sent-log new.log")
 assert result.returncode == 1 and "Run it again" in result.stderr, result
 assert [subject[:9] for subject in relay.inbox(ANN)] == ["SAFE MODE", "Pass dige"], relay.mails
 assert os.readlink("past") == "gone/past" and not os.path.exists("gone")
 os.mkdir("gone")
-result = send("--history past --sent-log new.log")
+result = send_with("--history past --sent-log new.log")
 assert (result.returncode, result.stderr, len(relay.mails)) == (0, "", 2), result
 assert os.path.islink("past")
 write_capture("north.cap", [beacon(570, SAFE)])
@@ -69,6 +66,6 @@ assert "still safe since 2027-01-07T00:00:10Z" in run("preview north.cap --histo
 
 # A sent log that's such a link stops the mail, but not the recording.
 os.symlink("away/team.log", "away.log")
-result = send("--history recorded --sent-log away.log")
+result = send_with("--history recorded --sent-log away.log")
 assert result.returncode == 2 and "can't open the sent log" in result.stderr, result
 assert os.path.getsize("recorded") > 0 and len(relay.mails) == 2

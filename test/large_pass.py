@@ -1,7 +1,8 @@
 #!/usr/bin/env python3
 """Previews and sends a pass of half a million frames, which is far more than a real one has."""
-from beacons import NOMINAL, SAFE, beacon, run, write_capture
+from beacons import NOMINAL, SAFE, beacon, write_capture
 from fake_relay import Relay
+from program import ANN, run, send
 
 frames = [beacon(n, SAFE if n % 1000 >= 990 else NOMINAL) for n in range(500_000)]
 write_capture("north.cap", frames[:300_000])
@@ -30,21 +31,15 @@ assert result.returncode == 0, result.stderr
 assert "noise.cap  0 valid, 1000000 failed checksum" in result.stdout
 
 relay = Relay("off")
-result = run(
-    f"send north.cap south.cap --relay {relay.address} --tls off"
-    " --from ops@example.com --to ann@example.com"
-)
+result = send(relay, captures="north.cap south.cap")
 assert result.returncode == 0, result.stderr
-inbox = relay.inbox("ann@example.com")
+inbox = relay.inbox(ANN)
 assert len(inbox) == len(set(inbox)) == 501 and inbox[-1].startswith("Pass digest")
 
 # With a history, the first run records it all, and the next pass is placed after it.
-result = run(
-    f"send north.cap south.cap --relay {relay.address} --tls off"
-    " --from ops@example.com --to ann@example.com --history past"
-)
+result = send(relay, "--history past", "north.cap south.cap")
 assert (result.returncode, result.stderr) == (0, ""), result.stderr
-assert relay.inbox("ann@example.com") == inbox
+assert relay.inbox(ANN) == inbox
 write_capture("next.cap", [beacon(500_570, SAFE)])
 result = run("preview next.cap --history past")
 assert result.returncode == 0, result.stderr

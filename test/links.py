@@ -4,8 +4,9 @@ import itertools
 import os
 import tempfile
 
-from beacons import NOMINAL, SAFE, beacon, run, write_capture
+from beacons import NOMINAL, SAFE, beacon, write_capture
 from fake_relay import Relay
+from program import run, send
 
 relay = Relay("off")
 top = os.getcwd()
@@ -64,10 +65,7 @@ def outcome(place, way):
     _, links = contents()
     relay.mails.clear()
     previewing = run(f"preview north.cap --history {name}")
-    sending = run(
-        f"send north.cap --relay {relay.address} --tls off --from ops@example.com"
-        f" --to ann@example.com --history {name}"
-    )
+    sending = send(relay, f"--history {name}", without=["--sent-log"])
     files, links_after = contents()
     assert links_after == links
     printed = [

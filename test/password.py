@@ -4,24 +4,20 @@ import base64
 import itertools
 import os
 
-from beacons import NOMINAL, SAFE, beacon, run, write_capture
+from beacons import NOMINAL, SAFE, beacon, write_capture
 from fake_relay import PASSWORD, Relay, make_certificate
+from program import BO, send
 
 make_certificate()
 write_capture("north.cap", [beacon(1, NOMINAL), beacon(2, SAFE)])
 relay = Relay("starttls")
 
 
-def output_after(stage, reply, option="", **environment):
+def output_after(stage, reply, option="", trusted="relay.pem"):
     relay.overrides = {stage: reply}
-    result = run(
-        f"send north.cap --relay {relay.address} --user ops --from ops@example.com"
-        f" --to ann@example.com --to bo@example.com {option}",
-        RELAY_PASSWORD=PASSWORD,
-        **{"SSL_CERT_FILE": "relay.pem", **environment},
-    )
+    result = send(relay, f"--user ops --to {BO} {option}", without=["--tls"], trusted=trusted)
     assert result.returncode == 1, result
-    os.remove("sent-mail.log")
+    os.remove(f"{relay.address}.log")
     return result.stdout + result.stderr
 
 
@@ -46,10 +42,6 @@ for echo in ECHOES:
     assert "< 554-(hidden)\n< (hidden)\n" in output and echo not in output, output
 
 # A relay whose certificate isn't trusted is never given the password.
-os.mkdir("other")
-os.chdir("other")
-make_certificate()
-os.chdir("..")
 relay.logins.clear()
-assert "can't secure the connection" in output_after("none", "", SSL_CERT_FILE="other/relay.pem")
+assert "can't secure the connection" in output_after("none", "", trusted=make_certificate("other"))
 assert relay.logins == []

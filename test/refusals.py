@@ -3,10 +3,11 @@
 import itertools
 import os
 
-from beacons import NOMINAL, SAFE, beacon, run, write_capture
-from fake_relay import PASSWORD, Relay, make_certificate
+from beacons import NOMINAL, SAFE, beacon, write_capture
+from fake_relay import Relay, make_certificate
+from program import ANN, BO, CY, send
 
-TEAM = ANN, BO, CY = "ann@example.com", "bo@example.com", "cy@example.com"
+TEAM = ANN, BO, CY
 NOT_SENT = 'beacon-mail: "SAFE MODE entered at 2027-01-07T00:00:10Z" wasn\'t sent to '
 EXTENSIONS = ["250 AUTH PLAIN", "250-PIPELINING\r\n250 AUTH PLAIN"]
 
@@ -14,13 +15,8 @@ make_certificate()
 write_capture("north.cap", [beacon(0, NOMINAL), beacon(1, SAFE)])
 
 
-def send(relay, options=""):
-    result = run(
-        f"send north.cap --relay {relay.address} --tls {relay.tls} --from ops@example.com"
-        f" --to {ANN} --to {BO} --to {CY} --sent-log {relay.address}.log {options}",
-        RELAY_PASSWORD=PASSWORD,
-        SSL_CERT_FILE="relay.pem",
-    )
+def send_to_team(relay, options=""):
+    result = send(relay, f"--to {BO} --to {CY} {options}")
     return result.returncode, result.stderr
 
 
@@ -35,7 +31,7 @@ for extensions in EXTENSIONS:
         relay.extensions = extensions
         relay.overrides = {"RCPT TO:<bo": "550 no such user", "RCPT TO:<cy": "450 try later"}
         for _ in range(2):
-            assert (outcome := send(relay, login)) == (
+            assert (outcome := send_to_team(relay, login)) == (
                 1,
                 f"{NOT_SENT}{BO}: the relay said 550 {for_bo}\n"
                 f"{NOT_SENT}{CY}: the relay said 450 {for_cy}\n"
@@ -74,7 +70,7 @@ for extensions, last_stage, codes in itertools.product(
     relay.overrides = {f"RCPT TO:<{member}": reply for member, reply in replies.items()}
     if last_stage:
         relay.overrides[last_stage] = last_reply
-    exit_code, errors = send(relay)
+    exit_code, errors = send_to_team(relay)
     os.remove(f"{relay.address}.log")
 
     asked = [member for member in TEAM if f"RCPT TO:<{member}>" in relay.conversations[earlier]]

@@ -1,9 +1,9 @@
 #!/usr/bin/env python3
 """Runs the built program against a relay that speaks real SMTP and TLS."""
-from beacons import NOMINAL, SAFE, beacon, run, write_capture
+from beacons import NOMINAL, SAFE, beacon, write_capture
 from fake_relay import PASSWORD, Relay, make_certificate
+from program import ANN, BO, expect_failure, send
 
-ANN, BO = "ann@example.com", "bo@example.com"
 ALERT = "SAFE MODE entered at 2027-01-07T00:00:20Z"
 DIGEST = "Pass digest 2027-01-07T00:00:10Z: 1 safe-mode entry, last mode safe"
 
@@ -12,38 +12,28 @@ write_capture("north.cap", [beacon(1, NOMINAL), beacon(2, SAFE, flags=1)])
 write_capture("south.cap", [beacon(1, NOMINAL), beacon(3, SAFE, flags=1)])
 
 
-def send(relay, options="", password=PASSWORD):
-    result = run(
-        f"send north.cap south.cap --relay {relay.address} --from ops@example.com"
-        f" --to {ANN} --to {BO} --sent-log {relay.address}.log {options}",
-        RELAY_PASSWORD=password,
-        SSL_CERT_FILE="relay.pem",
-    )
-    assert password not in result.stdout + result.stderr
-    return result
-
-
-def expect_failure(result, message):
-    assert (result.returncode, result.stderr) == (1, message), result
+def send_pass(relay, options="", password=PASSWORD):
+    """Unless the options have --tls, the default applies, whatever the relay offers."""
+    return send(relay, f"--to {BO} {options}", "north.cap south.cap", ["--tls"], password)
 
 
 # Each kind of connection delivers the alert and then the digest.
 for tls, login in [("starttls", "--user ops"), ("implicit", "--user ops"), ("off", "")]:
     relay = Relay(tls)
-    result = send(relay, f"--tls {tls} {login}")
+    result = send_pass(relay, f"--tls {tls} {login}")
     assert result.returncode == 0, result
     assert relay.inbox(ANN) == relay.inbox(BO) == [ALERT, DIGEST], relay.mails
     assert set(relay.logins) == ({("ops", PASSWORD)} if login else set())
 
 # A wrong password is tried once, and isn't shown even though the relay repeats it.
 relay = Relay("starttls")
-result = send(relay, "--user ops", password="wrong-donkey")
-expect_failure(result, "beacon-mail: the relay refused the login, with code 535\n")
+result = send_pass(relay, "--user ops", password="wrong-donkey")
+expect_failure(result, 1, "beacon-mail: the relay refused the login, with code 535\n")
 assert (len(relay.logins), relay.mails) == (1, [])
 
 # A relay that offers no encryption gets neither the password nor the mail.
 relay = Relay("off")
-expect_failure(send(relay, "--user ops"), "beacon-mail: the relay doesn't offer STARTTLS\n")
+expect_failure(send_pass(relay, "--user ops"), 1, "beacon-mail: the relay doesn't offer STARTTLS\n")
 assert (relay.logins, relay.mails) == ([], [])
 
 # A silent pass is known by its files. A device has no time of its own, so it's always a new pass.
@@ -51,9 +41,7 @@ write_capture("silent.cap", [])
 for capture, digest_count in [("silent.cap", 1), ("/dev/null", 2)]:
     relay = Relay("off")
     for _ in range(2):
-        result = run(
-            f"send {capture} --relay {relay.address} --tls off --from ops@example.com --to {ANN}"
-        )
+        result = send(relay, captures=capture)
         assert result.returncode == 0, result
     assert relay.inbox(ANN) == ["Pass digest: no valid frames"] * digest_count, capture
 
@@ -61,13 +49,14 @@ for capture, digest_count in [("silent.cap", 1), ("/dev/null", 2)]:
 relay = Relay("starttls")
 relay.refused = {BO}
 expect_failure(
-    send(relay),
+    send_pass(relay),
+    1,
     f'beacon-mail: "{ALERT}" wasn\'t sent to {BO}: the relay said 450 mailbox \ufffd[2J busy\n'
     f"beacon-mail: not all of the mail was sent to {BO}\n",
 )
 assert (relay.inbox(ANN), relay.inbox(BO)) == ([ALERT, DIGEST], [])
 relay.refused = set()
-assert send(relay).returncode == 0
+assert send_pass(relay).returncode == 0
 assert relay.inbox(ANN) == relay.inbox(BO) == [ALERT, DIGEST]
 
 # So it is with a relay that pipelines commands, and asks for the name and the password in turn.
@@ -75,7 +64,7 @@ relay = Relay("starttls")
 relay.extensions = "250-PIPELINING\r\n250 AUTH LOGIN"
 for refused, served in [({ANN, BO}, []), ({ANN}, [BO]), (set(), [ANN, BO])]:
     relay.refused = refused
-    assert send(relay, "--user ops").returncode == (1 if refused else 0)
+    assert send_pass(relay, "--user ops").returncode == (1 if refused else 0)
     for member in [ANN, BO]:
         assert relay.inbox(member) == ([ALERT, DIGEST] if member in served else []), relay.mails
 assert set(relay.logins) == {("ops", PASSWORD)}
@@ -84,12 +73,13 @@ assert set(relay.logins) == {("ops", PASSWORD)}
 relay = Relay("off")
 relay.confirms = False
 expect_failure(
-    send(relay, "--tls off"),
+    send_pass(relay, "--tls off"),
+    1,
     "beacon-mail: the relay closed the connection, so the last mail may or may not have been sent\n",
 )
 assert relay.inbox(ANN) == [ALERT]
 relay.confirms = True
-assert send(relay, "--tls off").returncode == 0
+assert send_pass(relay, "--tls off").returncode == 0
 assert relay.inbox(ANN) == [ALERT, ALERT, DIGEST]
 assert [mail["Message-ID"] for _, mail in relay.mails[:2]] == ["<alert-1799280020-1@example.com>"] * 2
 
@@ -104,8 +94,8 @@ WENT_ON = (
 for stage in ["greeting", "EHLO", "STARTTLS", "MAIL", "RCPT", "DATA", "message"]:
     relay = Relay("starttls")
     relay.overrides = {stage: "451 not now"}
-    expect_failure(send(relay), WENT_ON if stage in ["RCPT", "DATA", "message"] else ENDED)
+    expect_failure(send_pass(relay), 1, WENT_ON if stage in ["RCPT", "DATA", "message"] else ENDED)
     assert relay.mails == []
     relay.overrides = {}
-    assert send(relay).returncode == 0
+    assert send_pass(relay).returncode == 0
     assert relay.inbox(ANN) == relay.inbox(BO) == [ALERT, DIGEST], (stage, relay.mails)

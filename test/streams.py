@@ -1,9 +1,7 @@
-"""Streams whose reader has paused, and runs that write to them."""
+"""Streams whose reader has paused or gone."""
 import contextlib
 import os
 import socket
-import subprocess
-import time
 import tty
 
 
@@ -49,23 +47,8 @@ def full_pipe():
     return open(reader, "rb"), writer, fill(writer)
 
 
-@contextlib.contextmanager
-def sending(capture, relay, options="", stdout=subprocess.DEVNULL, stderr=subprocess.DEVNULL):
-    """Starts a `send`. Those with the same relay share a sent log."""
-    arguments = (
-        f"send {capture} --relay {relay.address} --tls off --from ops@example.com"
-        f" --to ann@example.com --sent-log {relay.address}.log {options}"
-    )
-    command = [os.environ["PROGRAM"], *arguments.split()]
-    program = subprocess.Popen(command, stdout=stdout, stderr=stderr)
-    try:
-        yield program
-    finally:
-        program.kill()
-
-
-def wait_for_mails(relay, count, case):
-    deadline = time.monotonic() + 30
-    while len(relay.mails) < count:
-        assert time.monotonic() < deadline, f"{len(relay.mails)} of {count} mails came: {case}"
-        time.sleep(0.02)
+def closed_pipe():
+    """Returns the end to write of a pipe that nobody can read."""
+    reader, writer = os.pipe()
+    os.close(reader)
+    return writer
