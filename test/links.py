@@ -1,17 +1,74 @@
 #!/usr/bin/env python3
-"""Checks that naming the history through a link changes nothing, whatever is or isn't behind it."""
+"""Tries the history and the sent log through links, whatever is or isn't behind them."""
 import itertools
 import os
 import tempfile
 
 from beacons import NOMINAL, SAFE, beacon, write_capture
 from fake_relay import Relay
-from program import run, send
+from program import ANN, expect_failure, run, send
 
 relay = Relay("off")
+write_capture("north.cap", [beacon(1, NOMINAL), beacon(2, SAFE)])
+
+
+def send_with_files(options):
+    return send(relay, options, without=["--sent-log"])
+
+
+def expect_clash(options):
+    expect_failure(send_with_files(options), 2, "beacon-mail: the history can't be the sent log\n")
+    assert relay.mails == []
+
+
+# A link can't make the sent log the history, whether or not the file is there yet.
+os.symlink("team.log", "link")
+expect_clash("--history link --sent-log team.log")
+expect_clash("--history team.log --sent-log link")
+assert not os.path.exists("team.log")
+open("team.log", "w").close()
+os.link("team.log", "twin")
+for name in ["link", "twin"]:
+    expect_clash(f"--history {name} --sent-log team.log")
+assert os.path.getsize("team.log") == 0
+
+# A history may be behind a link, which stays one.
+os.mkdir("store")
+os.symlink("store/past", "past")
+for _ in range(2):
+    result = send_with_files("--history past")
+    assert (result.returncode, result.stderr) == (0, ""), result
+assert os.path.islink("past") and os.listdir("store") == ["past"]
+write_capture("north.cap", [beacon(570, SAFE)])
+assert "still safe since 2027-01-07T00:00:20Z" in run("preview north.cap --history past").stdout
+
+# A link into a missing folder holds up no mail either, and works once the folder is there.
+relay = Relay("off")
+write_capture("north.cap", [beacon(0, NOMINAL), beacon(1, SAFE)])
+os.remove("past")
+os.symlink("gone/past", "past")
+result = send_with_files("--history past --sent-log new.log")
+assert result.returncode == 1 and "Run it again" in result.stderr, result
+assert [subject[:9] for subject in relay.inbox(ANN)] == ["SAFE MODE", "Pass dige"], relay.mails
+assert os.readlink("past") == "gone/past" and not os.path.exists("gone")
+os.mkdir("gone")
+result = send_with_files("--history past --sent-log new.log")
+assert (result.returncode, result.stderr, len(relay.mails)) == (0, "", 2), result
+assert os.path.islink("past")
+write_capture("north.cap", [beacon(570, SAFE)])
+result = run("preview north.cap --history gone/past")
+assert "still safe since 2027-01-07T00:00:10Z" in result.stdout, result
+
+# A sent log that's such a link stops the mail, but not the recording.
+os.symlink("away/team.log", "away.log")
+result = send_with_files("--history recorded --sent-log away.log")
+assert result.returncode == 2 and "can't open the sent log" in result.stderr, result
+assert os.path.getsize("recorded") > 0 and len(relay.mails) == 2
+
+# Naming the history through a link changes nothing, for any kind of place and any kind of link.
 top = os.getcwd()
 
-# Each has the exit code of a `send` that names it plainly, and how many mails that sends.
+# Each place has the exit code of a `send` that names it plainly, and how many mails that sends.
 PLACES = {
     "disk/new": (0, 2),
     "disk/empty": (0, 2),
@@ -65,7 +122,7 @@ def outcome(place, way):
     _, links = contents()
     relay.mails.clear()
     previewing = run(f"preview north.cap --history {name}")
-    sending = send(relay, f"--history {name}", without=["--sent-log"])
+    sending = send_with_files(f"--history {name}")
     files, links_after = contents()
     assert links_after == links
     printed = [

@@ -1,18 +1,62 @@
 #!/usr/bin/env python3
-"""Checks that each recipient who isn't sent a mail is reported with the reply that they got."""
+"""Checks what a refusal holds back, and that each recipient is reported with their own reply."""
 import itertools
 import os
 
 from beacons import NOMINAL, SAFE, beacon, write_capture
-from fake_relay import Relay, make_certificate
-from program import ANN, BO, CY, send
+from fake_relay import PASSWORD, Relay, make_certificate
+from program import ANN, BO, CY, expect_failure, send
 
 TEAM = ANN, BO, CY
-NOT_SENT = 'beacon-mail: "SAFE MODE entered at 2027-01-07T00:00:10Z" wasn\'t sent to '
+ALERT = "SAFE MODE entered at 2027-01-07T00:00:10Z"
+DIGEST = "Pass digest 2027-01-07T00:00:00Z: 1 safe-mode entry, last mode safe"
+NOT_SENT = f'beacon-mail: "{ALERT}" wasn\'t sent to '
 EXTENSIONS = ["250 AUTH PLAIN", "250-PIPELINING\r\n250 AUTH PLAIN"]
 
 make_certificate()
 write_capture("north.cap", [beacon(0, NOMINAL), beacon(1, SAFE)])
+
+# One refused recipient doesn't hold up the other, and a second run sends just what's missing.
+relay = Relay("starttls")
+relay.refused = {BO}
+expect_failure(
+    send(relay, f"--to {BO}"),
+    1,
+    f"{NOT_SENT}{BO}: the relay said 450 mailbox \ufffd[2J busy\n"
+    f"beacon-mail: not all of the mail was sent to {BO}\n",
+)
+assert (relay.inbox(ANN), relay.inbox(BO)) == ([ALERT, DIGEST], [])
+relay.refused = set()
+assert send(relay, f"--to {BO}").returncode == 0
+assert relay.inbox(ANN) == relay.inbox(BO) == [ALERT, DIGEST]
+
+# So it is with a relay that pipelines commands, and asks for the name and the password in turn.
+relay = Relay("starttls")
+relay.extensions = "250-PIPELINING\r\n250 AUTH LOGIN"
+for refused, served in [({ANN, BO}, []), ({ANN}, [BO]), (set(), [ANN, BO])]:
+    relay.refused = refused
+    assert send(relay, f"--to {BO} --user ops").returncode == (1 if refused else 0)
+    for member in [ANN, BO]:
+        assert relay.inbox(member) == ([ALERT, DIGEST] if member in served else []), relay.mails
+assert set(relay.logins) == {("ops", PASSWORD)}
+
+# A mail that's refused at any stage isn't logged as sent. Refusing the letter leaves the run going,
+# and anything else ends it. Either way there's no digest, and a second run sends everything.
+SAID = "the relay said 451 not now"
+ENDED = f"beacon-mail: {SAID}\n"
+WENT_ON = (
+    f"{NOT_SENT}{ANN}, {BO}: {SAID}\n"
+    f"beacon-mail: not all of the mail was sent to {ANN}, {BO}\n"
+)
+for stage in ["greeting", "EHLO", "STARTTLS", "MAIL", "RCPT", "DATA", "message"]:
+    relay = Relay("starttls")
+    relay.overrides = {stage: "451 not now"}
+    result = send(relay, f"--to {BO}")
+    expect_failure(result, 1, WENT_ON if stage in ["RCPT", "DATA", "message"] else ENDED)
+    assert relay.mails == []
+    relay.overrides = {}
+    assert send(relay, f"--to {BO}").returncode == 0
+    assert relay.inbox(ANN) == relay.inbox(BO) == [ALERT, DIGEST], (stage, relay.mails)
 
 
 def send_to_team(relay, options=""):
