@@ -62,8 +62,8 @@ test "a digest warns when the counter restarts or the clock goes back" {
     digest_of([heard("north", [beacon(8, nominal), Frame { ..beacon(9, safe), counter: 0 }])])
   expect restarted.body.contains("Warning: the frame counter restarted 1 time,")
 
-  reset = digest_of([heard("north", [beacon(8, nominal), beacon(0, safe)])])
-  expect reset.body.contains("Warning: time goes backward in north.")
+  stepped_back = digest_of([heard("north", [beacon(8, nominal), beacon(0, safe)])])
+  expect stepped_back.body.contains("Warning: time goes backward in north.")
 
   quick = digest_of([heard("north", [beacon(8, nominal), Frame { ..beacon(8, safe), counter: 0 }])])
   expect quick.body.contains("Warning: the counter restarts within one second in north.")

@@ -70,7 +70,7 @@ pub data Frame {
   temperature_tenths: i16,  // tenths of a degree Celsius
 }
 
-// Frames compare field by field, which is the order sent unless the clock was reset.
+// Frames compare field by field, so first by time and then by counter.
 pub Frame is Ordered
 
 pub fn encode(frame: Frame) -> List<u8> {

@@ -50,7 +50,7 @@ test "the digest casts doubt on the alerts if the counter restarted within one s
   expect mail_of([heard("north", frames)]).digest.body.contains(alerts_warning)
 }
 
-// A narrow range makes for many ties, resets and restarts.
+// A narrow range makes for many ties, restarts of the counter and small steps back in time.
 type Small = u32 where it < 3
 
 data Sent { time: Small, counter: Small, is_safe: Bool }

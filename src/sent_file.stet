@@ -27,6 +27,7 @@ pub fn open(path: Path) -> SentFile {
   text = appender.file.read_all().utf8_lossy()
   if not is_sent_log(text) { fail NotASentLog { name: appender.file.name } }
 
+  // Here and in `is_sent_log`, `lines()` skips a byte order mark and takes CR LF as a line's end.
   var lines = Set<Text>()
   for line in text.lines() { lines.add(line) }
   SentFile { appender, lines, ends_mid_line: not text.is_empty() and not text.ends_with("\n") }

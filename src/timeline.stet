@@ -3,7 +3,9 @@ import ./capture { Capture }
 import ./clock_reset { ClockReset, is_after }
 import ./frame { Frame, Mode, safe_mode }
 
-// Returns each frame that any station heard, once, in the order that the spacecraft sent them.
+// Returns each frame that any station heard, once, in order of time and then counter, but with
+// those from after a clock reset last. That isn't always the order sent (see the limits in
+// README.md).
 pub fn merge(captures: [Capture]) -> List<Frame> {
   claim every capture in captures {
     every heard in capture.frames { result.has(heard) }
@@ -41,7 +43,8 @@ pub fn place_of(heard: Frame, reset: ClockReset?) -> (Bool, Frame) {
   (is_after(heard, reset), heard)
 }
 
-// What identifies an entry into safe mode. `mode_before` is none if the pass began in safe mode.
+// What identifies an entry into safe mode. `mode_before` is none if it isn't known: nothing was
+// heard before the entry, or a history's frame before it is over an hour earlier or behind a break.
 pub data EntryId { time: u32, mode_before: Mode? }
 
 pub data SafeEntry { id: EntryId, flags: u8 }

@@ -1,5 +1,6 @@
-// Stands in for the log while a run waits for its turn at a file. The library's own notice of a
-// long wait would go around the backlog, and advises ending a run that may be sending alerts.
+// Stands in for `Log`, the port for diagnostics, while a run waits for its turn at a file. The
+// library's own notice of a long wait would go around the backlog, and advises ending a run that
+// may be sending alerts.
 import io
 import system { LogLevel, LogRecord }
 
