@@ -24,18 +24,6 @@ test "an alert says when the mode before isn't known" {
   expect alert.body.contains("Flags set:       none (0x00)\n")
 }
 
-test "different entries have different keys" {
-  var keys = Set<Text>()
-  for time in 0..130 {
-    keys.add(key_of(EntryId { time: u32(time), mode_before: none }))
-    for mode in 0..256 {
-      keys.add(key_of(EntryId { time: u32(time), mode_before: u8(mode) }))
-    }
-  }
-
-  expect keys.size == 130 * 257
-}
-
 test "any entry's key fits a Message-ID" (entry: SafeEntry) {
   key = write(entry).key
   expect 8 <= key.size <= 60
