@@ -1,5 +1,5 @@
-// Compares the mail for any series of runs with a plain model, which is written from NOTES.md. It
-// takes from the program only the mail that a run would get without a history.
+// Compares the mail for any series of runs with a plain model, which is written from README.md and
+// NOTES.md. It takes from the program only the mail that a run would get without a history.
 import ./frame { Frame }
 import ./history { History }
 import ./letter { Letter }

@@ -1,5 +1,6 @@
-// Compares the real command's mail with a plain model, which is written from SPEC.md and NOTES.md
-// and works from what the spacecraft sent, so it shares no code with the program but `encode`.
+// Compares the real command's mail with a plain model, which is written from SPEC.md, README.md and
+// NOTES.md. It works from what the spacecraft sent, so it shares no code with the program but
+// `encode`.
 import server/scenarios { run_command }
 import ./frame { Frame }
 import ./main
