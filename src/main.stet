@@ -7,7 +7,6 @@ import system
 import tasks
 import unix { Stderr }
 import ./backlog { KeptLines }
-import ./capture_file
 import ./clash
 import ./delivery { Email, Mailer, SentLog }
 import ./failure { Failure }
