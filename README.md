@@ -192,9 +192,9 @@ tested, against simulated relays and one with real TLS.
   reply's text. That `--verbose` shows neither the password nor that text is only tested.
 - **`preview` writes no file.** The compiler checks that. What it prints is only tested.
 
-The rest is only tested. That includes the command line, what `--verbose` shows, who is named in a
-refusal, which files are refused, two runs at once, stuck output, crashes and failing disks. The
-mail for generated passes is also compared with two plain models.
+The command line is only tested too. So are what `--verbose` shows, who is named in a refusal, which
+files are refused, two runs at once, stuck output, crashes and failing disks. The tests also compare
+the mail for generated passes with two plain models.
 
 To check it all, run `stet prove --thorough` and then `stet test --thorough --scripts`. The scripts
 in test/ need Python 3 and openssl.
